@@ -1,0 +1,3 @@
+// Sums and searches over the rounded-down values of a line, without visiting them.
+
+pub module
