@@ -1,0 +1,49 @@
+import big { Integer }
+
+// These are the numbers at which a carry or a sign crosses from one word to the next.
+const edges: List<i128> = [
+  0,
+  1,
+  -1,
+  (1 << 63) - 1,
+  1 << 63,
+  -(1 << 63),
+  -(1 << 63) - 1,
+  (1 << 64) - 1,
+  1 << 64,
+  -(1 << 64),
+  i128.max_value(),
+  i128.min_value(),
+]
+
+fn check_product(a: i128, b: i128) {
+  product = Wide.product(a, b)
+  expected = Integer.from_i128(a).mul(Integer.from_i128(b))
+  expect product.to_big() == expected
+  expect product.to_i128() == expected.to_i128()
+  expect product.to_int() == expected.to_int()
+}
+
+test "products agree with big integers" (a: i128, b: i128) { check_product(a, b) }
+
+test "products agree with big integers at the edges of words" {
+  for a in edges {
+    for b in edges { check_product(a, b) }
+  }
+}
+
+test "sums carry through every word" {
+  for a in edges {
+    for b in edges {
+      for c in edges {
+        product = Wide.product(a, b)
+        expect product.add(Wide.of(c)).to_big() == product.to_big().add(Integer.from_i128(c))
+      }
+    }
+  }
+}
+
+expect "{Wide.of(0)} {Wide.of(-42)}" == "0 -42"
+
+expect "{Wide.product(1 << 100, -(1 << 100))}"
+  == "-1606938044258990275541962092341162602522202993782792835301376"
