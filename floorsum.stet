@@ -1,7 +1,106 @@
 // Sums and searches over the rounded-down values of a line, without visiting them.
+//
+// A line's *term* at an integer x is `slope * x + offset`, rounded down. Its *remainder* there is
+// the fraction that the rounding took off.
 
 pub module
 
 import ./wide
 
 pub type Wide = wide.Wide
+pub type Denominator = Int where it > 0
+
+// The numerator carries the sign. A fraction needn't be in lowest terms.
+pub data Fraction { numerator: Int, denominator: Denominator = 1 }
+
+pub fn Fraction.new(numerator: Int, denominator: Denominator = 1) -> Fraction {
+  Fraction { numerator, denominator }
+}
+
+pub data Line { slope: Fraction, offset: Fraction = Fraction(0) }
+
+// A fraction that's at least 0 and less than 1. Its denominator is the least common multiple of
+// the slope's and the offset's, so all of a line's remainders have the same one.
+pub data Remainder { numerator: i128, denominator: i128 }
+
+pub Remainder is Shown {
+  fn text(self) -> Text { "{@numerator}/{@denominator}" }
+}
+
+// The line's value at x is `exact_numerator(x)` over `exact_denominator()`.
+pub spec fn Line.exact_numerator(self, x: Int) -> Int {
+  @slope.numerator * x * @offset.denominator + @offset.numerator * @slope.denominator
+}
+
+pub spec fn Line.exact_denominator(self) -> Int { @slope.denominator * @offset.denominator }
+
+pub spec fn Line.exact_term(self, x: Int) -> Int {
+  @exact_numerator(x).floor_div(@exact_denominator())
+}
+
+// The remainder at x is this over `exact_denominator()`.
+pub spec fn Line.exact_remainder(self, x: Int) -> Int {
+  @exact_numerator(x).floor_mod(@exact_denominator())
+}
+
+// Returns `slope * x + offset`, rounded down.
+pub fn Line.term(self, x: Int) -> i128 {
+  claim result == @exact_term(x)
+
+  proof split_value(self, x, @in_ticks(@offset).whole, @in_ticks(@offset).excess)
+  @ticks_at(x).floor_div(@slope.denominator)
+}
+
+// Returns what rounding down takes off the line's value at x.
+pub fn Line.remainder(self, x: Int) -> Remainder {
+  tested claim 0 <= result.numerator < result.denominator
+  tested claim result.numerator * @exact_denominator() == @exact_remainder(x) * result.denominator
+
+  ticks = Int(@ticks_at(x).floor_mod(@slope.denominator))
+  common = @slope.denominator.gcd(@offset.denominator)
+  Remainder {
+    numerator: (i128(ticks) * @offset.denominator + @in_ticks(@offset).excess) / common,
+    denominator: i128(@slope.denominator) * (@offset.denominator / common),
+  }
+}
+
+// A *tick* is 1 over the slope's denominator. The line moves by whole ticks from one x to the next,
+// so the part of a tick that's left over from the offset never changes a term. Working in ticks
+// keeps the divisor to 64 bits, where a common denominator would need 128.
+//
+// This is `whole` ticks, and then `excess` over the fraction's own denominator of one more.
+type Ticks { whole: i128, excess: Int }
+
+inline fn Line.in_ticks(self, fraction: Fraction) -> Ticks {
+  claim 0 <= result.excess < fraction.denominator
+  claim result.whole * fraction.denominator + result.excess
+    == fraction.numerator * @slope.denominator
+
+  scaled = i128(fraction.numerator) * @slope.denominator
+  whole = scaled.floor_div(fraction.denominator)
+  Ticks { whole, excess: Int(scaled - whole * fraction.denominator) }
+}
+
+// Returns the line's value at x in whole ticks, rounded down.
+inline fn Line.ticks_at(self, x: Int) -> i128 {
+  i128(@slope.numerator) * x + @in_ticks(@offset).whole
+}
+
+// Dropping the part of a tick that's left over from the offset doesn't change a term.
+proof fn split_value(line: Line, x: Int, whole: Int, excess: Int) {
+  require 0 <= excess < line.offset.denominator
+  require whole * line.offset.denominator + excess == line.offset.numerator * line.slope.denominator
+  claim line.exact_term(x) == (line.slope.numerator * x + whole).floor_div(line.slope.denominator)
+
+  (b, d) = (line.slope.denominator, line.offset.denominator)
+  ticks = line.slope.numerator * x + whole
+  left = ticks.floor_mod(b) * d + excess
+  prove line.exact_numerator(x) == ticks * d + excess
+  prove 0 <= left < b * d
+  quotient_is_unique(line.exact_numerator(x), b * d, ticks.floor_div(b), left)
+}
+
+proof fn quotient_is_unique(n: Int, divisor: Int, quotient: Int, remainder: Int) {
+  require n == quotient * divisor + remainder, 0 <= remainder < divisor
+  claim n.floor_div(divisor) == quotient
+}

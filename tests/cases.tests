@@ -1,0 +1,88 @@
+// Lines and runs for the tests to try.
+
+import floorsum { Denominator, Fraction, Line }
+import random { Rng }
+
+pub const lowest = Int.min_value()
+pub const highest = Int.max_value()
+
+pub data Case { line: Line, from: Int, to: Int }
+
+// Returns every fraction from -1 to 1 whose denominator is at most `limit`, and a few beyond.
+pub fn small_fractions(limit: Int) -> List<Fraction> {
+  var fractions = List<Fraction>()
+  for denominator in 1..=limit {
+    for numerator in -denominator - 1..=denominator + 1 {
+      fractions.push(Fraction(numerator, denominator))
+    }
+  }
+
+  fractions
+}
+
+pub fn small_lines() -> List<Line> {
+  small_fractions(8).flat_map(slope => small_fractions(3).map(offset => Line { slope, offset }))
+}
+
+pub fn extreme_fractions() -> List<Fraction> {
+  var fractions = List<Fraction>()
+  for numerator in [lowest, -1, 0, 1, highest - 1, highest] {
+    for denominator in [1, 2, highest] { fractions.push(Fraction(numerator, denominator)) }
+  }
+
+  fractions
+}
+
+// These slopes take Euclid's algorithm the most steps. The ratio of two Fibonacci numbers is the
+// worst for the usual one, and that of two Pell numbers for the one that takes the nearest
+// multiple.
+pub const fibonacci_slope = Fraction(4_660_046_610_375_530_309, 7_540_113_804_746_346_429)
+pub const pell_slope = Fraction(2_015_874_949_414_289_041, 4_866_752_642_924_153_522)
+
+pub fn extreme_lines() -> List<Line> {
+  slopes = extreme_fractions() + [fibonacci_slope, pell_slope]
+  slopes.flat_map(slope => extreme_fractions().map(offset => Line { slope, offset }))
+}
+
+// Draws the number of bits first, so that small and large numbers both come up. Half of them have
+// all the bits.
+pub fn any_int(edit rng: Rng) -> Int {
+  Int.wrap(rng.next()) >> (if rng.chance(0.5) { 0 } else { rng.below(64) })
+}
+
+pub fn any_fraction(edit rng: Rng) -> Fraction {
+  loop {
+    if Denominator.of(any_int(edit rng)) is some(denominator) {
+      return Fraction(any_int(edit rng), denominator)
+    }
+  }
+}
+
+pub fn any_line(edit rng: Rng) -> Line {
+  Line { slope: any_fraction(edit rng), offset: any_fraction(edit rng) }
+}
+
+// Returns cases that a plain loop can get through. Their lines, and where they start, may be of any
+// size.
+pub fn short_cases() -> List<Case> {
+  var cases = List<Case>(), rng = random.new(1)
+  for line in small_lines() {
+    for (from, to) in [(0, 0), (3, -3), (-1, 0), (2, 5), (-9, 8)] {
+      cases.push(Case { line, from, to })
+    }
+  }
+
+  for line in extreme_lines() {
+    for (from, to) in [(lowest, lowest + 5), (-2, 3), (highest - 5, highest), (highest, lowest)] {
+      cases.push(Case { line, from, to })
+    }
+  }
+
+  for _ in 0..1000 {
+    size = rng.below(200)
+    from = min(any_int(edit rng), highest - size)
+    cases.push(Case { line: any_line(edit rng), from, to: from + size })
+  }
+
+  cases
+}

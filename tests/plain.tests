@@ -1,0 +1,30 @@
+// The plain version of the package: loops that visit each term, in big integers. It's written from
+// the spec, and calls none of the package's functions.
+
+import big { Integer }
+import floorsum { Fraction, Line }
+
+pub fn int(n: Int) -> Integer { Integer.from_int(n) }
+
+pub fn divide(a: Integer, b: Integer) -> big.Division {
+  a.div_rem_floor(b) else panic("a test divided by zero")
+}
+
+// The line's value at x is `numerator(line, x)` over `denominator(line)`.
+pub fn numerator(line: Line, x: Int) -> Integer {
+  from_slope = int(line.slope.numerator).mul_int(x).mul_int(line.offset.denominator)
+  from_slope.add(int(line.offset.numerator).mul_int(line.slope.denominator))
+}
+
+pub fn denominator(line: Line) -> Integer {
+  int(line.slope.denominator).mul_int(line.offset.denominator)
+}
+
+pub fn term(line: Line, x: Int) -> Integer {
+  divide(numerator(line, x), denominator(line)).quotient
+}
+
+// The remainder at x is this over `denominator(line)`.
+pub fn remainder(line: Line, x: Int) -> Integer {
+  divide(numerator(line, x), denominator(line)).remainder
+}
