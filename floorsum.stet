@@ -1,10 +1,12 @@
 // Sums and searches over the rounded-down values of a line, without visiting them.
 //
 // A line's *term* at an integer x is `slope * x + offset`, rounded down. Its *remainder* there is
-// the fraction that the rounding took off.
+// the fraction that the rounding took off. A *run* is the x's in `from..to`, which leaves out `to`,
+// and is empty unless `from < to`.
 
 pub module
 
+import ./stairs { Stairs, max_count }
 import ./wide
 
 pub type Wide = wide.Wide
@@ -43,6 +45,12 @@ pub spec fn Line.exact_remainder(self, x: Int) -> Int {
   @exact_numerator(x).floor_mod(@exact_denominator())
 }
 
+spec fn Line.exact_sum(self, from: Int, to: Int) -> Int {
+  var total = 0
+  for x in from..to { total += @exact_term(x) }
+  total
+}
+
 // Returns `slope * x + offset`, rounded down.
 pub fn Line.term(self, x: Int) -> i128 {
   claim result == @exact_term(x)
@@ -62,6 +70,44 @@ pub fn Line.remainder(self, x: Int) -> Remainder {
     numerator: (i128(ticks) * @offset.denominator + @in_ticks(@offset).excess) / common,
     denominator: i128(@slope.denominator) * (@offset.denominator / common),
   }
+}
+
+// Adds up the terms of a run.
+pub fn Line.sum(self, from: Int, to: Int) -> Wide {
+  tested claim if to - from <= 50 { result.value() == @exact_sum(from, to) }
+
+  claim never allocates
+
+  var total = Wide.of(0), at = from
+  while at < to {
+    piece = @piece(at, to)
+    total = total.add(piece.sum())
+    at += piece.stairs.count
+  }
+
+  total
+}
+
+// The first terms of a run. Term i of them is `first + slope * i`, plus column i of the stairs.
+type Piece { first: i128, slope: Int, stairs: Stairs }
+
+inline fn Line.piece(self, from: Int, to: Int) -> Piece {
+  (ticks, divisor) = (@ticks_at(from), @slope.denominator)
+  first = ticks.floor_div(divisor)
+  stairs = Stairs {
+    count: Int(min(i128(to) - from, max_count)),
+    step: @slope.numerator.floor_mod(divisor),
+    start: Int(ticks - first * divisor),
+    divisor,
+  }
+
+  Piece { first, slope: @slope.numerator.floor_div(divisor), stairs }
+}
+
+inline fn Piece.sum(self) -> Wide {
+  count = @stairs.count
+  pairs = (i128(count) * (count - 1)) >> 1
+  Wide.product(@first, count).add(Wide.product(@slope, pairs)).add(Wide.of(@stairs.sum()))
 }
 
 // A *tick* is 1 over the slope's denominator. The line moves by whole ticks from one x to the next,

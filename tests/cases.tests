@@ -86,3 +86,20 @@ pub fn short_cases() -> List<Case> {
 
   cases
 }
+
+// Returns cases with up to 2^64 - 1 terms.
+pub fn long_cases() -> List<Case> {
+  var cases = List<Case>(), rng = random.new(2)
+  for line in extreme_lines() {
+    for (from, to) in [(lowest, highest), (lowest, 0), (0, highest), (-1, 1 << 62)] {
+      cases.push(Case { line, from, to })
+    }
+  }
+
+  for _ in 0..1000 {
+    (a, b) = (any_int(edit rng), any_int(edit rng))
+    cases.push(Case { line: any_line(edit rng), from: min(a, b), to: max(a, b) })
+  }
+
+  cases
+}

@@ -28,3 +28,9 @@ pub fn term(line: Line, x: Int) -> Integer {
 pub fn remainder(line: Line, x: Int) -> Integer {
   divide(numerator(line, x), denominator(line)).remainder
 }
+
+pub fn sum(line: Line, from: Int, to: Int) -> Integer {
+  var total = int(0)
+  for x in from..to { total = total.add(term(line, x)) }
+  total
+}

@@ -1,0 +1,52 @@
+// The textbook recursion for floor sums, in big integers. It checks runs that are too long for a
+// plain loop, and is itself checked against one. It calls none of the package's functions.
+
+import big { Integer }
+import floorsum { Line }
+import ./plain { divide, int }
+
+// The sums of t, i * t and t * t, where t is the term at i.
+data Sums { terms: Integer, weighted: Integer, squares: Integer }
+
+fn exact_div(n: Integer, divisor: Int) -> Integer { divide(n, int(divisor)).quotient }
+
+// The term at i is `(a * i + b) / m`, rounded down, for i in `0..n`.
+fn sums(n: Integer, a: Integer, b: Integer, m: Integer) -> Sums {
+  if n.sign() <= 0 {
+    return Sums { terms: int(0), weighted: int(0), squares: int(0) }
+  }
+
+  (slope, offset) = (divide(a, m), divide(b, m))
+  rest = reduced_sums(n, slope.remainder, offset.remainder, m)
+  (p, q) = (slope.quotient, offset.quotient)
+  indexes = exact_div(n.mul(n.sub_int(1)), 2)
+  squares = exact_div(indexes.mul(n.mul_int(2).sub_int(1)), 3)
+  mixed = p.mul(q).mul(indexes).add(p.mul(rest.weighted)).add(q.mul(rest.terms))
+  Sums {
+    terms: rest.terms.add(p.mul(indexes)).add(q.mul(n)),
+    weighted: rest.weighted.add(p.mul(squares)).add(q.mul(indexes)),
+    squares: rest.squares.add(p.mul(p).mul(squares)).add(q.mul(q).mul(n)).add(mixed.mul_int(2)),
+  }
+}
+
+// The same, where a and b are in `0..m`.
+fn reduced_sums(n: Integer, a: Integer, b: Integer, m: Integer) -> Sums {
+  last = n.sub_int(1)
+  rows = divide(a.mul(last).add(b), m).quotient
+  swapped = sums(rows, m, m.sub(b).sub_int(1), a)
+  terms = last.mul(rows).sub(swapped.terms)
+  Sums {
+    terms,
+    weighted: exact_div(rows.mul(last).mul(n).sub(swapped.squares).sub(swapped.terms), 2),
+    squares: last.mul(rows).mul(rows).sub(swapped.weighted.mul_int(2)).sub(swapped.terms),
+  }
+}
+
+// Adds `shift` to the numerator of each of the line's values.
+fn run_sums(line: Line, from: Int, to: Int, shift: Integer = int(0)) -> Sums {
+  start = plain.numerator(line, from)
+  step = plain.numerator(line, 1).sub(plain.numerator(line, 0))
+  sums(int(to).sub_int(from), step, start.add(shift), plain.denominator(line))
+}
+
+pub fn sum(line: Line, from: Int, to: Int) -> Integer { run_sums(line, from, to).terms }
