@@ -51,6 +51,12 @@ spec fn Line.exact_sum(self, from: Int, to: Int) -> Int {
   total
 }
 
+spec fn Line.exact_weighted_sum(self, from: Int, to: Int) -> Int {
+  var total = 0
+  for x in from..to { total += x * @exact_term(x) }
+  total
+}
+
 // Returns `slope * x + offset`, rounded down.
 pub fn Line.term(self, x: Int) -> i128 {
   claim result == @exact_term(x)
@@ -88,6 +94,21 @@ pub fn Line.sum(self, from: Int, to: Int) -> Wide {
   total
 }
 
+// Adds up the terms of a run, each multiplied by its x.
+pub fn Line.weighted_sum(self, from: Int, to: Int) -> Wide {
+  tested claim if to - from <= 50 { result.value() == @exact_weighted_sum(from, to) }
+  claim never allocates
+
+  var total = Wide.of(0), at = from
+  while at < to {
+    piece = @piece(at, to)
+    total = total.add(piece.weighted_sum(at))
+    at += piece.stairs.count
+  }
+
+  total
+}
+
 // The first terms of a run. Term i of them is `first + slope * i`, plus column i of the stairs.
 type Piece { first: i128, slope: Int, stairs: Stairs }
 
@@ -104,10 +125,21 @@ inline fn Line.piece(self, from: Int, to: Int) -> Piece {
   Piece { first, slope: @slope.numerator.floor_div(divisor), stairs }
 }
 
-inline fn Piece.sum(self) -> Wide {
-  count = @stairs.count
-  pairs = (i128(count) * (count - 1)) >> 1
-  Wide.product(@first, count).add(Wide.product(@slope, pairs)).add(Wide.of(@stairs.sum()))
+// Returns the sum of i.
+inline fn Piece.indexes(self) -> i128 { (i128(@stairs.count) * (@stairs.count - 1)) >> 1 }
+
+inline fn Piece.sum_without_stairs(self) -> Wide {
+  Wide.product(@first, @stairs.count).add(Wide.product(@indexes(), @slope))
+}
+
+inline fn Piece.sum(self) -> Wide { @sum_without_stairs().add(Wide.of(@stairs.sum())) }
+
+// Term i is multiplied by `from + i`.
+inline fn Piece.weighted_sum(self, from: Int) -> Wide {
+  sums = @stairs.sums()
+  squares = Wide.product(@indexes(), 2 * @stairs.count - 1).floor_div(3)
+  by_index = Wide.product(@first, @indexes()).add(squares.mul(@slope)).add(sums.weighted)
+  @sum_without_stairs().add(Wide.of(sums.cells)).mul(from).add(by_index)
 }
 
 // A *tick* is 1 over the slope's denominator. The line moves by whole ticks from one x to the next,

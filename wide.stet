@@ -19,23 +19,23 @@ pub spec fn Wide.value(self) -> Int {
 pub inline fn Wide.of(n: i128) -> Wide {
   claim result.value() == n
 
-  sign = Int(n >> 127)
-  Wide { top: sign, upper: u64.wrap(sign), lower: u64.wrap(n >> 64), bottom: u64.wrap(n) }
+  sign = high_word(n) >> 63
+  Wide { top: sign, upper: u64.wrap(sign), lower: u64.wrap(high_word(n)), bottom: low_word(n) }
 }
 
 // The product of any two i128s fits.
 pub inline fn Wide.product(a: i128, b: i128) -> Wide {
   claim result.value() == a * b
 
-  (a_high, a_low) = (Int(a >> 64), u64.wrap(a))
-  (b_high, b_low) = (Int(b >> 64), u64.wrap(b))
+  (a_high, a_low) = (high_word(a), low_word(a))
+  (b_high, b_low) = (high_word(b), low_word(b))
   first = i128(a_high) * i128(b_low) + a_low.mul_high(b_low)
-  second = i128(b_high) * i128(a_low) + u64.wrap(first)
+  second = i128(b_high) * i128(a_low) + low_word(first)
   high = i128(a_high) * i128(b_high) + (first >> 64) + (second >> 64)
   Wide {
-    top: Int(high >> 64),
-    upper: u64.wrap(high),
-    lower: u64.wrap(second),
+    top: high_word(high),
+    upper: low_word(high),
+    lower: low_word(second),
     bottom: a_low *% b_low,
   }
 }
@@ -49,9 +49,35 @@ pub inline fn Wide.add(self, other: Wide) -> Wide {
   upper = i128(@upper) + other.upper + (lower >> 64)
   Wide {
     top: Int(i128(@top) + other.top + (upper >> 64)),
-    upper: u64.wrap(upper),
-    lower: u64.wrap(lower),
-    bottom: u64.wrap(bottom),
+    upper: low_word(upper),
+    lower: low_word(lower),
+    bottom: low_word(bottom),
+  }
+}
+
+// Divides, and rounds down.
+pub fn Wide.floor_div(self, divisor: Int) -> Wide {
+  require divisor > 0
+  claim result.value() * divisor <= @value() < (result.value() + 1) * divisor
+
+  (upper, after_upper) = u64(@top.floor_mod(divisor)).div_wide(@upper, u64(divisor))
+  (lower, after_lower) = after_upper.div_wide(@lower, u64(divisor))
+  (bottom, _) = after_lower.div_wide(@bottom, u64(divisor))
+  Wide { top: @top.floor_div(divisor), upper, lower, bottom }
+}
+
+// Panics if the product doesn't fit in 256 bits.
+pub inline fn Wide.mul(self, factor: Int) -> Wide {
+  claim result.value() == @value() * factor
+
+  bottom = i128(factor) * @bottom
+  lower = i128(factor) * @lower + (bottom >> 64)
+  upper = i128(factor) * @upper + (lower >> 64)
+  Wide {
+    top: Int(i128(factor) * @top + (upper >> 64)),
+    upper: low_word(upper),
+    lower: low_word(lower),
+    bottom: low_word(bottom),
   }
 }
 
@@ -82,3 +108,12 @@ pub fn Wide.to_big(self) -> big.Integer {
   rest = big.Nat.from_limbs([@bottom, @lower, @upper]).to_integer()
   big.Integer.from_int(@top).shl(192).add(rest)
 }
+
+// An i128 is `high_word(n) * 2^64 + low_word(n)`.
+pub inline fn high_word(n: i128) -> Int {
+  claim (result << 64) + low_word(n) == n
+
+  Int.wrap(n >> 64)
+}
+
+pub inline fn low_word(n: i128) -> u64 { u64.wrap(n) }

@@ -43,6 +43,19 @@ test "sums carry through every word" {
   }
 }
 
+test "dividing and multiplying by an Int agree with big integers" {
+  for a in edges {
+    for b in edges {
+      for n in [1, 3, 24, Int.max_value()] {
+        product = Wide.product(a, b)
+        quotient = product.floor_div(n)
+        expect quotient.to_big() == product.to_big().div_rem_floor(Integer.from_int(n))?.quotient
+        expect quotient.mul(-n).to_big() == quotient.to_big().mul_int(-n)
+      }
+    }
+  }
+}
+
 expect "{Wide.of(0)} {Wide.of(-42)}" == "0 -42"
 
 expect "{Wide.product(1 << 100, -(1 << 100))}"

@@ -101,5 +101,13 @@ pub fn long_cases() -> List<Case> {
     cases.push(Case { line: any_line(edit rng), from: min(a, b), to: max(a, b) })
   }
 
+  // These meet a grid point at 0, so even a short run goes through every turn of Euclid's
+  // algorithm, and the last one has the largest numbers.
+  for _ in 0..1000 {
+    slope = Fraction(any_int(edit rng), highest - rng.below(1000))
+    reach = 1 << rng.below(60)
+    cases.push(Case { line: Line { slope }, from: -rng.below(reach), to: 1 + rng.below(reach) })
+  }
+
   cases
 }

@@ -34,3 +34,9 @@ pub fn sum(line: Line, from: Int, to: Int) -> Integer {
   for x in from..to { total = total.add(term(line, x)) }
   total
 }
+
+pub fn weighted_sum(line: Line, from: Int, to: Int) -> Integer {
+  var total = int(0)
+  for x in from..to { total = total.add(term(line, x).mul_int(x)) }
+  total
+}

@@ -50,3 +50,8 @@ fn run_sums(line: Line, from: Int, to: Int, shift: Integer = int(0)) -> Sums {
 }
 
 pub fn sum(line: Line, from: Int, to: Int) -> Integer { run_sums(line, from, to).terms }
+
+pub fn weighted_sum(line: Line, from: Int, to: Int) -> Integer {
+  run = run_sums(line, from, to)
+  run.weighted.add(run.terms.mul_int(from))
+}
