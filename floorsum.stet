@@ -6,7 +6,7 @@
 
 pub module
 
-import ./stairs { Stairs, max_count }
+import ./quotients { Quotients }
 import ./wide
 
 pub type Wide = wide.Wide
@@ -57,12 +57,22 @@ spec fn Line.exact_weighted_sum(self, from: Int, to: Int) -> Int {
   total
 }
 
+spec fn Line.exact_count(self, from: Int, to: Int, bottom: Int, counts_on: Bool) -> Int {
+  var total = 0
+  for x in from..to {
+    is_left_out = @exact_remainder(x) == 0 and not counts_on
+    total += max(@exact_term(x) - Int(is_left_out) - bottom + 1, 0)
+  }
+
+  total
+}
+
 // Returns `slope * x + offset`, rounded down.
 pub fn Line.term(self, x: Int) -> i128 {
   claim result == @exact_term(x)
 
   proof split_value(self, x, @in_ticks(@offset).whole, @in_ticks(@offset).excess)
-  @ticks_at(x).floor_div(@slope.denominator)
+  @quotients().numerator(x).floor_div(@slope.denominator)
 }
 
 // Returns what rounding down takes off the line's value at x.
@@ -70,7 +80,7 @@ pub fn Line.remainder(self, x: Int) -> Remainder {
   tested claim 0 <= result.numerator < result.denominator
   tested claim result.numerator * @exact_denominator() == @exact_remainder(x) * result.denominator
 
-  ticks = Int(@ticks_at(x).floor_mod(@slope.denominator))
+  ticks = Int(@quotients().numerator(x).floor_mod(@slope.denominator))
   common = @slope.denominator.gcd(@offset.denominator)
   Remainder {
     numerator: (i128(ticks) * @offset.denominator + @in_ticks(@offset).excess) / common,
@@ -84,14 +94,7 @@ pub fn Line.sum(self, from: Int, to: Int) -> Wide {
 
   claim never allocates
 
-  var total = Wide.of(0), at = from
-  while at < to {
-    piece = @piece(at, to)
-    total = total.add(piece.sum())
-    at += piece.stairs.count
-  }
-
-  total
+  @quotients().sum(from, to)
 }
 
 // Adds up the terms of a run, each multiplied by its x.
@@ -99,47 +102,27 @@ pub fn Line.weighted_sum(self, from: Int, to: Int) -> Wide {
   tested claim if to - from <= 50 { result.value() == @exact_weighted_sum(from, to) }
   claim never allocates
 
-  var total = Wide.of(0), at = from
-  while at < to {
-    piece = @piece(at, to)
-    total = total.add(piece.weighted_sum(at))
-    at += piece.stairs.count
-  }
-
-  total
+  @quotients().weighted_sum(from, to)
 }
 
-// The first terms of a run. Term i of them is `first + slope * i`, plus column i of the stairs.
-type Piece { first: i128, slope: Int, stairs: Stairs }
+// Counts the grid points (x, y) that are on or under the line, with x in the run and `y >= bottom`.
+pub fn Line.count_on_or_under(self, from: Int, to: Int, bottom: Int) -> Wide {
+  tested claim if to - from <= 50 { result.value() == @exact_count(from, to, bottom, true) }
+  claim never allocates
 
-inline fn Line.piece(self, from: Int, to: Int) -> Piece {
-  (ticks, divisor) = (@ticks_at(from), @slope.denominator)
-  first = ticks.floor_div(divisor)
-  stairs = Stairs {
-    count: Int(min(i128(to) - from, max_count)),
-    step: @slope.numerator.floor_mod(divisor),
-    start: Int(ticks - first * divisor),
-    divisor,
-  }
-
-  Piece { first, slope: @slope.numerator.floor_div(divisor), stairs }
+  @quotients().count(from, to, bottom)
 }
 
-// Returns the sum of i.
-inline fn Piece.indexes(self) -> i128 { (i128(@stairs.count) * (@stairs.count - 1)) >> 1 }
+// The same, but leaves out the points that are on the line.
+pub fn Line.count_under(self, from: Int, to: Int, bottom: Int) -> Wide {
+  tested claim if to - from <= 50 { result.value() == @exact_count(from, to, bottom, false) }
+  claim never allocates
 
-inline fn Piece.sum_without_stairs(self) -> Wide {
-  Wide.product(@first, @stairs.count).add(Wide.product(@indexes(), @slope))
-}
-
-inline fn Piece.sum(self) -> Wide { @sum_without_stairs().add(Wide.of(@stairs.sum())) }
-
-// Term i is multiplied by `from + i`.
-inline fn Piece.weighted_sum(self, from: Int) -> Wide {
-  sums = @stairs.sums()
-  squares = Wide.product(@indexes(), 2 * @stairs.count - 1).floor_div(3)
-  by_index = Wide.product(@first, @indexes()).add(squares.mul(@slope)).add(sums.weighted)
-  @sum_without_stairs().add(Wide.of(sums.cells)).mul(from).add(by_index)
+  // With part of a tick left over, the line meets no grid point. Otherwise, lowering it by a tick
+  // loses just those that it meets.
+  var lowered = @quotients()
+  if @in_ticks(@offset).excess == 0 { lowered.shift -= 1 }
+  lowered.count(from, to, bottom)
 }
 
 // A *tick* is 1 over the slope's denominator. The line moves by whole ticks from one x to the next,
@@ -159,9 +142,9 @@ inline fn Line.in_ticks(self, fraction: Fraction) -> Ticks {
   Ticks { whole, excess: Int(scaled - whole * fraction.denominator) }
 }
 
-// Returns the line's value at x in whole ticks, rounded down.
-inline fn Line.ticks_at(self, x: Int) -> i128 {
-  i128(@slope.numerator) * x + @in_ticks(@offset).whole
+// Returns the line in whole ticks, which has the same terms.
+inline fn Line.quotients(self) -> Quotients {
+  Quotients { rate: @slope.numerator, shift: @in_ticks(@offset).whole, divisor: @slope.denominator }
 }
 
 // Dropping the part of a tick that's left over from the offset doesn't change a term.

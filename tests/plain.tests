@@ -40,3 +40,14 @@ pub fn weighted_sum(line: Line, from: Int, to: Int) -> Integer {
   for x in from..to { total = total.add(term(line, x).mul_int(x)) }
   total
 }
+
+pub fn count(line: Line, from: Int, to: Int, bottom: Int, counts_on: Bool) -> Integer {
+  var total = int(0)
+  for x in from..to {
+    is_left_out = remainder(line, x).is_zero() and not counts_on
+    column = term(line, x).sub_int(bottom).add_int(if is_left_out { 0 } else { 1 })
+    if column.sign() > 0 { total = total.add(column) }
+  }
+
+  total
+}

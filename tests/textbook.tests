@@ -55,3 +55,21 @@ pub fn weighted_sum(line: Line, from: Int, to: Int) -> Integer {
   run = run_sums(line, from, to)
   run.weighted.add(run.terms.mul_int(from))
 }
+
+// Finds where the line crosses the bottom by bisection, and adds up the columns on one side of
+// that.
+pub fn count(line: Line, from: Int, to: Int, bottom: Int, counts_on: Bool) -> Integer {
+  if from >= to { return int(0) }
+
+  is_rising = line.slope.numerator >= 0
+  var low = i128(from), high = i128(to)
+  while low < high {
+    middle = (low + high) >> 1
+    has_points = not plain.count(line, Int(middle), Int(middle + 1), bottom, counts_on).is_zero()
+    if has_points == is_rising { high = middle } else { low = middle + 1 }
+  }
+
+  (start, end) = if is_rising { (Int(low), to) } else { (from, Int(low)) }
+  tops = run_sums(line, start, end, int(if counts_on { 0 } else { -1 })).terms
+  tops.add(int(end).sub_int(start).mul(int(1).sub_int(bottom)))
+}
