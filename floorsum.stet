@@ -29,6 +29,8 @@ pub Remainder is Shown {
   fn text(self) -> Text { "{@numerator}/{@denominator}" }
 }
 
+pub data Smallest { at: Int, remainder: Remainder }
+
 // The line's value at x is `exact_numerator(x)` over `exact_denominator()`.
 pub spec fn Line.exact_numerator(self, x: Int) -> Int {
   @slope.numerator * x * @offset.denominator + @offset.numerator * @slope.denominator
@@ -123,6 +125,22 @@ pub fn Line.count_under(self, from: Int, to: Int, bottom: Int) -> Wide {
   var lowered = @quotients()
   if @in_ticks(@offset).excess == 0 { lowered.shift -= 1 }
   lowered.count(from, to, bottom)
+}
+
+// Returns the smallest remainder in a run, and the first x that has it. Returns none if the run is
+// empty.
+pub fn Line.smallest_remainder(self, from: Int, to: Int) -> Smallest? {
+  claim (result is none) == (from >= to)
+  claim if result is some(smallest) { from <= smallest.at < to }
+  tested claim if to - from <= 50 and result is some(smallest) {
+    (every x in from..smallest.at { @exact_remainder(x) > @exact_remainder(smallest.at) })
+      and (every x in from..to { @exact_remainder(x) >= @exact_remainder(smallest.at) })
+  }
+
+  claim never allocates
+
+  at = try @quotients().find_smallest_remainder(from, to)
+  Smallest { at, remainder: @remainder(at) }
 }
 
 // A *tick* is 1 over the slope's denominator. The line moves by whole ticks from one x to the next,

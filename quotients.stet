@@ -1,6 +1,7 @@
-// Sums over a run of quotients of any size and sign. Each is split into a part that has a formula,
-// and stairs that Euclid's algorithm can add up.
+// Sums and searches over a run of quotients of any size and sign. This reduces each to numbers that
+// are less than the divisor, which is what Euclid's algorithm works on.
 
+import ./descent { Cycle }
 import ./stairs { Stairs, max_count }
 import ./wide { Wide }
 
@@ -37,6 +38,23 @@ pub fn Quotients.count(self, from: Int, to: Int, bottom: Int) -> Wide {
   (start, end) = @part_that_reaches(from, to, bottom)
   if start >= end { return Wide.of(0) }
   @sum(Int(start), Int(end)).add(Wide.product(end - start, 1 - i128(bottom)))
+}
+
+// Returns the first x in the run that has its smallest remainder.
+pub fn Quotients.find_smallest_remainder(self, from: Int, to: Int) -> Int? {
+  if from >= to { return none }
+  from + @cycle(from, to, 0).descend(0).at
+}
+
+// Returns a run's remainders, less `origin` and modulo the divisor. They repeat after `divisor`
+// terms, so a search needn't look any further.
+inline fn Quotients.cycle(self, from: Int, to: Int, origin: Int) -> Cycle {
+  Cycle {
+    count: Int(min(i128(to) - from, @divisor)),
+    step: @rate.floor_mod(@divisor),
+    start: Int((@numerator(from) - origin).floor_mod(@divisor)),
+    divisor: @divisor,
+  }
 }
 
 // Returns the part of the run whose terms are at least `bottom`. If it's empty, its ends may not

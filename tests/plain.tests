@@ -51,3 +51,14 @@ pub fn count(line: Line, from: Int, to: Int, bottom: Int, counts_on: Bool) -> In
 
   total
 }
+
+pub fn find_smallest_remainder(line: Line, from: Int, to: Int) -> Int? {
+  if from >= to { return none }
+
+  var best = from
+  for x in from..to {
+    if remainder(line, x).compare(remainder(line, best)) < 0 { best = x }
+  }
+
+  best
+}

@@ -73,3 +73,10 @@ pub fn count(line: Line, from: Int, to: Int, bottom: Int, counts_on: Bool) -> In
   tops = run_sums(line, start, end, int(if counts_on { 0 } else { -1 })).terms
   tops.add(int(end).sub_int(start).mul(int(1).sub_int(bottom)))
 }
+
+// Counts the x's whose `plain.remainder` is at least `limit`, which is from 0 to the denominator.
+// Those are the terms that go up by one when the rest of the denominator is added.
+pub fn count_remainders_from(line: Line, from: Int, to: Int, limit: Integer) -> Integer {
+  raised = run_sums(line, from, to, plain.denominator(line).sub(limit))
+  raised.terms.sub(sum(line, from, to))
+}
