@@ -69,6 +69,11 @@ spec fn Line.exact_count(self, from: Int, to: Int, bottom: Int, counts_on: Bool)
   total
 }
 
+spec fn Line.has_remainder_between(self, x: Int, low: Fraction, high: Fraction) -> Bool {
+  low.numerator * @exact_denominator() <= @exact_remainder(x) * low.denominator
+    and @exact_remainder(x) * high.denominator <= high.numerator * @exact_denominator()
+}
+
 // Returns `slope * x + offset`, rounded down.
 pub fn Line.term(self, x: Int) -> i128 {
   claim result == @exact_term(x)
@@ -143,12 +148,42 @@ pub fn Line.smallest_remainder(self, from: Int, to: Int) -> Smallest? {
   Smallest { at, remainder: @remainder(at) }
 }
 
+// Returns the first x in a run whose remainder is at least `low` and at most `high`, or none if
+// there's no such x.
+pub fn Line.first_remainder_between(
+  self,
+  from: Int,
+  to: Int,
+  low: Fraction,
+  high: Fraction,
+) -> Int? {
+  claim if result is some(x) { from <= x < to }
+  tested claim if result is some(x) { @has_remainder_between(x, low, high) }
+  tested claim if (result else to) - from <= 50 {
+    every x in from..(result else to) { not @has_remainder_between(x, low, high) }
+  }
+
+  claim never allocates
+
+  // Each remainder is some whole ticks, and the same part of a tick that the offset has. So a limit
+  // moves in by a tick if that part would take a remainder past it.
+  (offset, lower, upper) = (@in_ticks(@offset), @in_ticks(low), @in_ticks(high))
+  fewest = max(lower.whole + Int(offset.has_smaller_part(lower)), 0)
+  most = min(upper.whole - Int(upper.has_smaller_part(offset)), @slope.denominator - 1)
+  if fewest > most { return none }
+  @quotients().find_remainder(from, to, Int(fewest), Int(most))
+}
+
 // A *tick* is 1 over the slope's denominator. The line moves by whole ticks from one x to the next,
 // so the part of a tick that's left over from the offset never changes a term. Working in ticks
 // keeps the divisor to 64 bits, where a common denominator would need 128.
 //
-// This is `whole` ticks, and then `excess` over the fraction's own denominator of one more.
-type Ticks { whole: i128, excess: Int }
+// This is `whole` ticks, and then `excess / denominator` of one more.
+type Ticks { whole: i128, excess: Int, denominator: Denominator }
+
+inline fn Ticks.has_smaller_part(self, other: Ticks) -> Bool {
+  i128(@excess) * other.denominator < i128(other.excess) * @denominator
+}
 
 inline fn Line.in_ticks(self, fraction: Fraction) -> Ticks {
   claim 0 <= result.excess < fraction.denominator
@@ -157,7 +192,11 @@ inline fn Line.in_ticks(self, fraction: Fraction) -> Ticks {
 
   scaled = i128(fraction.numerator) * @slope.denominator
   whole = scaled.floor_div(fraction.denominator)
-  Ticks { whole, excess: Int(scaled - whole * fraction.denominator) }
+  Ticks {
+    whole,
+    excess: Int(scaled - whole * fraction.denominator),
+    denominator: fraction.denominator,
+  }
 }
 
 // Returns the line in whole ticks, which has the same terms.

@@ -46,6 +46,15 @@ pub fn Quotients.find_smallest_remainder(self, from: Int, to: Int) -> Int? {
   from + @cycle(from, to, 0).descend(0).at
 }
 
+// Returns the first x in the run whose remainder is from `low` to `high`, including both.
+pub fn Quotients.find_remainder(self, from: Int, to: Int, low: Int, high: Int) -> Int? {
+  require 0 <= low <= high < @divisor
+
+  if from >= to { return none }
+  found = @cycle(from, to, low).descend(high - low)
+  if found.value <= high - low { from + found.at } else { none }
+}
+
 // Returns a run's remainders, less `origin` and modulo the divisor. They repeat after `divisor`
 // terms, so a search needn't look any further.
 inline fn Quotients.cycle(self, from: Int, to: Int, origin: Int) -> Cycle {

@@ -62,3 +62,23 @@ pub fn find_smallest_remainder(line: Line, from: Int, to: Int) -> Int? {
 
   best
 }
+
+pub fn has_remainder_between(line: Line, x: Int, low: Fraction, high: Fraction) -> Bool {
+  (left, whole) = (remainder(line, x), denominator(line))
+  left.mul_int(low.denominator).compare(whole.mul_int(low.numerator)) >= 0
+    and left.mul_int(high.denominator).compare(whole.mul_int(high.numerator)) <= 0
+}
+
+pub fn first_remainder_between(
+  line: Line,
+  from: Int,
+  to: Int,
+  low: Fraction,
+  high: Fraction,
+) -> Int? {
+  for x in from..to {
+    if has_remainder_between(line, x, low, high) { return x }
+  }
+
+  none
+}

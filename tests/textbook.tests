@@ -2,13 +2,13 @@
 // plain loop, and is itself checked against one. It calls none of the package's functions.
 
 import big { Integer }
-import floorsum { Line }
+import floorsum { Fraction, Line }
 import ./plain { divide, int }
 
 // The sums of t, i * t and t * t, where t is the term at i.
 data Sums { terms: Integer, weighted: Integer, squares: Integer }
 
-fn exact_div(n: Integer, divisor: Int) -> Integer { divide(n, int(divisor)).quotient }
+fn floor_div(n: Integer, divisor: Int) -> Integer { divide(n, int(divisor)).quotient }
 
 // The term at i is `(a * i + b) / m`, rounded down, for i in `0..n`.
 fn sums(n: Integer, a: Integer, b: Integer, m: Integer) -> Sums {
@@ -19,8 +19,8 @@ fn sums(n: Integer, a: Integer, b: Integer, m: Integer) -> Sums {
   (slope, offset) = (divide(a, m), divide(b, m))
   rest = reduced_sums(n, slope.remainder, offset.remainder, m)
   (p, q) = (slope.quotient, offset.quotient)
-  indexes = exact_div(n.mul(n.sub_int(1)), 2)
-  squares = exact_div(indexes.mul(n.mul_int(2).sub_int(1)), 3)
+  indexes = floor_div(n.mul(n.sub_int(1)), 2)
+  squares = floor_div(indexes.mul(n.mul_int(2).sub_int(1)), 3)
   mixed = p.mul(q).mul(indexes).add(p.mul(rest.weighted)).add(q.mul(rest.terms))
   Sums {
     terms: rest.terms.add(p.mul(indexes)).add(q.mul(n)),
@@ -37,7 +37,7 @@ fn reduced_sums(n: Integer, a: Integer, b: Integer, m: Integer) -> Sums {
   terms = last.mul(rows).sub(swapped.terms)
   Sums {
     terms,
-    weighted: exact_div(rows.mul(last).mul(n).sub(swapped.squares).sub(swapped.terms), 2),
+    weighted: floor_div(rows.mul(last).mul(n).sub(swapped.squares).sub(swapped.terms), 2),
     squares: last.mul(rows).mul(rows).sub(swapped.weighted.mul_int(2)).sub(swapped.terms),
   }
 }
@@ -79,4 +79,16 @@ pub fn count(line: Line, from: Int, to: Int, bottom: Int, counts_on: Bool) -> In
 pub fn count_remainders_from(line: Line, from: Int, to: Int, limit: Integer) -> Integer {
   raised = run_sums(line, from, to, plain.denominator(line).sub(limit))
   raised.terms.sub(sum(line, from, to))
+}
+
+pub fn has_match(line: Line, from: Int, to: Int, low: Fraction, high: Fraction) -> Bool {
+  whole = plain.denominator(line)
+  start = floor_div(whole.mul_int(low.numerator).add_int(low.denominator - 1), low.denominator)
+  end = floor_div(whole.mul_int(high.numerator), high.denominator).add_int(1)
+  from_start = count_remainders_from(line, from, to, clamp(start, whole))
+  from_start.compare(count_remainders_from(line, from, to, clamp(end, whole))) > 0
+}
+
+fn clamp(n: Integer, limit: Integer) -> Integer {
+  if n.sign() < 0 { int(0) } else if n.compare(limit) > 0 { limit } else { n }
 }
