@@ -1,0 +1,47 @@
+// Times each call on random lines, for runs of a few sizes.
+
+import floorsum { Fraction, Line }
+import random { Rng }
+import extra/timing
+
+data Case { line: Line, count: Int, low: Fraction, high: Fraction }
+
+// The range is so narrow that a run has about one match, which makes the search go all the way.
+fn random_case(edit rng: Rng, denominator_bits: Int, count_bits: Int) -> Case {
+  denominator = 1 + rng.below(1 << denominator_bits)
+  slope = Fraction(rng.below(denominator), denominator)
+  offset = Fraction(rng.below(denominator), denominator)
+  count = 1 + rng.below(1 << count_bits)
+  low = rng.below(denominator)
+  Case {
+    line: Line { slope, offset },
+    count,
+    low: Fraction(low, denominator),
+    high: Fraction(low + denominator / count, denominator),
+  }
+}
+
+fn main() {
+  var rng = random.new(1)
+  for (denominator_bits, count_bits) in [(10, 32), (32, 32), (62, 59), (62, 62)] {
+    // With fewer cases, the processor would learn their branches.
+    var cases = List<Case>()
+    for _ in 0..10_000 {
+      cases.push(random_case(edit rng, denominator_bits, count_bits))
+    }
+
+    inputs = timing.inputs(cases)
+    report = timing.run((edit bench) => {
+      bench.time("sum", inputs, case => case.line.sum(0, case.count))
+      bench.time("weighted_sum", inputs, case => case.line.weighted_sum(0, case.count))
+      bench.time("count_under", inputs, case => case.line.count_under(0, case.count, 1))
+      bench.time("smallest_remainder", inputs, case => case.line.smallest_remainder(0, case.count))
+      bench.time("first_remainder_between", inputs, case => {
+        case.line.first_remainder_between(0, case.count, case.low, case.high)
+      })
+    })
+
+    Console.print("Denominators up to 2^{denominator_bits}, and up to 2^{count_bits} terms")
+    Console.print("{report.text()}\n")
+  }
+}
