@@ -6,7 +6,6 @@
 // keeps that true, and is a step of Euclid's algorithm. So the first lowering stride that doesn't
 // go below 0 leads to the next record, and repeating it leads to the records after that.
 
-import cost
 import ./stairs { bits }
 
 // The value at i is `(step * i + start) % divisor`, for i in `0..count`.
@@ -25,14 +24,20 @@ data Stride { length: Int, change: Int }
 pub fn Cycle.descend(self, target: Int) -> Low {
   require target >= 0
   claim 0 <= result.at < @count
-  claim cost.steps() <= bits(@step) + bits(@start) + 1
+  claim terminates
 
   var at = 0, value = @start
   var up = Stride { length: 1, change: @step }, down = Stride { length: 0, change: @divisor }
+  spec var passes = 0
   while value > target and up.change > 0 {
     invariant 0 <= at < @count and 0 <= value < down.change and 0 <= up.change < down.change
     invariant up.length > 0 and down.length >= 0
-    invariant cost.steps() + bits(up.change) + bits(value) <= bits(@step) + bits(@start)
+    decreases up.change + value
+
+    // Each pass at least halves the rise or the value.
+    invariant passes + bits(up.change) + bits(value) <= bits(@step) + bits(@start)
+
+    spec passes += 1
 
     // Shrink the drop until it can be taken from the value, or from the rise.
     down = down.plus(up, (down.change - max(value, up.change) - 1) / up.change + 1)

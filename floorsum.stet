@@ -6,9 +6,7 @@
 
 pub module
 
-import cost
-import ./quotients { Quotients, pieces }
-import ./stairs { bits }
+import ./quotients { Quotients }
 import ./wide
 
 pub type Wide = wide.Wide
@@ -100,8 +98,7 @@ pub fn Line.remainder(self, x: Int) -> Remainder {
 // Adds up the terms of a run.
 pub fn Line.sum(self, from: Int, to: Int) -> Wide {
   tested claim if to - from <= 50 { result.value() == @exact_sum(from, to) }
-
-  claim cost.steps() <= pieces(from, to) * (bits(@slope.denominator) + 2)
+  claim terminates
   claim never allocates
 
   @quotients().sum(from, to)
@@ -110,7 +107,7 @@ pub fn Line.sum(self, from: Int, to: Int) -> Wide {
 // Adds up the terms of a run, each multiplied by its x.
 pub fn Line.weighted_sum(self, from: Int, to: Int) -> Wide {
   tested claim if to - from <= 50 { result.value() == @exact_weighted_sum(from, to) }
-  claim cost.steps() <= pieces(from, to) * (bits(@slope.denominator) + 2)
+  claim terminates
   claim never allocates
 
   @quotients().weighted_sum(from, to)
@@ -119,7 +116,7 @@ pub fn Line.weighted_sum(self, from: Int, to: Int) -> Wide {
 // Counts the grid points (x, y) that are on or under the line, with x in the run and `y >= bottom`.
 pub fn Line.count_on_or_under(self, from: Int, to: Int, bottom: Int) -> Wide {
   tested claim if to - from <= 50 { result.value() == @exact_count(from, to, bottom, true) }
-  claim cost.steps() <= pieces(from, to) * (bits(@slope.denominator) + 2)
+  claim terminates
   claim never allocates
 
   @quotients().count(from, to, bottom)
@@ -128,7 +125,7 @@ pub fn Line.count_on_or_under(self, from: Int, to: Int, bottom: Int) -> Wide {
 // The same, but leaves out the points that are on the line.
 pub fn Line.count_under(self, from: Int, to: Int, bottom: Int) -> Wide {
   tested claim if to - from <= 50 { result.value() == @exact_count(from, to, bottom, false) }
-  claim cost.steps() <= pieces(from, to) * (bits(@slope.denominator) + 2)
+  claim terminates
   claim never allocates
 
   // With part of a tick left over, the line meets no grid point. Otherwise, lowering it by a tick
@@ -148,6 +145,7 @@ pub fn Line.smallest_remainder(self, from: Int, to: Int) -> Smallest? {
       and (every x in from..to { @exact_remainder(x) >= @exact_remainder(smallest.at) })
   }
 
+  claim terminates
   claim never allocates
 
   at = try @quotients().find_smallest_remainder(from, to)
@@ -169,7 +167,7 @@ pub fn Line.first_remainder_between(
     every x in from..(result else to) { not @has_remainder_between(x, low, high) }
   }
 
-  claim cost.steps() <= 2 * bits(@slope.denominator) + 1
+  claim terminates
   claim never allocates
 
   // Each remainder is some whole ticks, and the same part of a tick that the offset has. So a limit

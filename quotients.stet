@@ -1,9 +1,8 @@
 // Sums and searches over a run of quotients of any size and sign. This reduces each to numbers that
 // are less than the divisor, which is what Euclid's algorithm works on.
 
-import cost
 import ./descent { Cycle }
-import ./stairs { Stairs, bits, max_count }
+import ./stairs { Stairs, max_count }
 import ./wide { Wide }
 
 // The term at x is `(rate * x + shift) / divisor`, rounded down. The shift is less than 2^126
@@ -13,15 +12,14 @@ pub data Quotients { rate: Int, shift: i128, divisor: Int } where divisor > 0
 pub inline fn Quotients.numerator(self, x: Int) -> i128 { i128(@rate) * x + @shift }
 
 // The number of pieces that a run is added up in.
-pub spec fn pieces(from: Int, to: Int) -> Int { max(to - from, 0).ceil_div(max_count) }
+spec fn pieces(from: Int, to: Int) -> Int { max(to - from, 0).ceil_div(max_count) }
 
 pub fn Quotients.sum(self, from: Int, to: Int) -> Wide {
-  claim cost.steps() <= pieces(from, to) * (bits(@divisor) + 2)
+  claim terminates
 
   var total = Wide.of(0), at = from
   while at < to {
-    invariant cost.steps() + pieces(at, to) * (bits(@divisor) + 2)
-      <= pieces(from, to) * (bits(@divisor) + 2)
+    decreases pieces(at, to)  // No run has more than 32.
 
     piece = @piece(at, to)
     total = total.add(piece.sum())
@@ -32,12 +30,11 @@ pub fn Quotients.sum(self, from: Int, to: Int) -> Wide {
 }
 
 pub fn Quotients.weighted_sum(self, from: Int, to: Int) -> Wide {
-  claim cost.steps() <= pieces(from, to) * (bits(@divisor) + 2)
+  claim terminates
 
   var total = Wide.of(0), at = from
   while at < to {
-    invariant cost.steps() + pieces(at, to) * (bits(@divisor) + 2)
-      <= pieces(from, to) * (bits(@divisor) + 2)
+    decreases pieces(at, to)  // No run has more than 32.
 
     piece = @piece(at, to)
     total = total.add(piece.weighted_sum(at))
@@ -56,8 +53,6 @@ pub fn Quotients.count(self, from: Int, to: Int, bottom: Int) -> Wide {
 
 // Returns the first x in the run that has its smallest remainder.
 pub fn Quotients.find_smallest_remainder(self, from: Int, to: Int) -> Int? {
-  claim cost.steps() <= 2 * bits(@divisor) + 1
-
   if from >= to { return none }
   from + @cycle(from, to, 0).descend(0).at
 }

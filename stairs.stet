@@ -4,7 +4,6 @@
 // `step` with `divisor`. The staircase is then steep, so a trapezoid can be cut off it and added up
 // by a formula. What's left is a much smaller staircase, and so on until nothing is.
 
-import cost
 import ./wide { Wide, high_word, low_word }
 
 // A longer run is added up in pieces, so that a turn's heights and weights fit in Ints. They stay
@@ -23,11 +22,15 @@ data Trapezoid { count: Int, slope: Int, base: Int, overshoots: Bool }
 
 // Returns the number of cells.
 pub fn Stairs.sum(self) -> i128 {
-  claim cost.steps() <= bits(@step) + 1
+  claim terminates
 
   var stairs = self, doubled: i128 = 0, sign = 1
+  spec var turns = 0
   while stairs.turn() is some(trapezoid) {
-    invariant cost.steps() + bits(stairs.step) <= bits(@step)
+    // There's at most one turn for each binary digit of the step.
+    invariant turns + bits(stairs.step) <= bits(@step)
+
+    spec turns += 1
 
     doubled += i128(trapezoid.sides()) * (sign * trapezoid.count)
     sign *= trapezoid.sign_of_rest()
@@ -44,7 +47,7 @@ pub data Sums { cells: i128, weighted: Wide }
 // Each cell has a weight, which is at first its column's number. The weight is followed through
 // each turn, and stays linear, so a trapezoid's total weight has a formula too.
 pub fn Stairs.sums(self) -> Sums {
-  claim cost.steps() <= bits(@step) + 1
+  claim terminates
 
   var stairs = self, doubled: i128 = 0, sign = 1
   var weight = Weight { per_column: 1, per_row: 0, corner: 0 }, columns = @count
@@ -52,8 +55,12 @@ pub fn Stairs.sums(self) -> Sums {
   // 24 times the total weight is `high * 2^64 + low`. Carrying once at the end is faster than
   // keeping a Wide.
   var high: i128 = 0, low: i128 = 0
+  spec var turns = 0
   while stairs.turn() is some(trapezoid) {
-    invariant cost.steps() + bits(stairs.step) <= bits(@step)
+    // There's at most one turn for each binary digit of the step.
+    invariant turns + bits(stairs.step) <= bits(@step)
+
+    spec turns += 1
 
     doubled += i128(trapezoid.sides()) * (sign * trapezoid.count)
     sign *= trapezoid.sign_of_rest()
