@@ -14,3 +14,7 @@ SPEC.md leaves these open. Each says what the package does today.
 4. A first match is inside the run, has its remainder in the range, and has no match before it.
 5. "No match" is reported only when there is none.
 6. Work grows with the number of digits in the inputs, and not with the number of terms.
+
+## Other rules
+- A range of remainders whose `low` is above its `high` has no match. Limits outside 0 to 1 are compared as they are, and don't wrap around.
+- A remainder isn't reduced to lowest terms, and `==` on a Fraction or a Remainder compares its two numbers, so 1/2 isn't 2/4.

@@ -1,2 +1,62 @@
 # floorsum
-Totals billions of rounded-down linear terms in a few Euclid-like steps, and finds the first term whose remainder falls in a range.
+A Stet package that totals billions of rounded-down linear terms in a few Euclid-like steps, and finds the first term whose remainder falls in a range. Every answer is exact, including for negative slopes and offsets.
+
+Add it to your project with `stet add PATH/TO/THIS/FOLDER local/floorsum`, and then:
+
+```stet
+import local/floorsum { Fraction, Line }
+
+fn main() {
+  // The term at x is 7/24 x + 1/2, rounded down.
+  line = Line { slope: Fraction(7, 24), offset: Fraction(1, 2) }
+  Console.print("{line.sum(0, 5_000_000_000)}")  // 3645833332708333333
+
+  // Where does rounding first take off 9/10 or more?
+  if line.first_remainder_between(1000, 5_000_000_000, Fraction(9, 10), Fraction(1)) is some(x) {
+    Console.print("{x} loses {line.remainder(x)}")  // 1006 loses 22/24
+  }
+}
+```
+
+demo/main.stet is a longer example. Build it with `stet build demo/main.stet -o tmp/demo`, and run `tmp/demo`.
+
+## The calls
+Each is a method of a `Line`. A *run* is the integers x in `from..to`, so it leaves out `to`, and is empty unless `from < to`.
+
+| Call | What it returns |
+|-|-|
+| `term(x)` | `slope * x + offset`, rounded down |
+| `remainder(x)` | The fraction that rounding took off, which is at least 0 and less than 1 |
+| `sum(from, to)` | The sum of the run's terms |
+| `weighted_sum(from, to)` | The sum of `x * term(x)` |
+| `count_on_or_under(from, to, bottom)` | How many grid points (x, y) are on or under the line, with x in the run and `y >= bottom` |
+| `count_under(from, to, bottom)` | The same, without the points that are on the line |
+| `smallest_remainder(from, to)` | The smallest `remainder`, and the first x that it's `at`. It's none for an empty run |
+| `first_remainder_between(from, to, low, high)` | The first x with `low <= remainder(x) <= high`, or none if there isn't one |
+
+- **Inputs** may be any Ints, except that a denominator has to be positive. Any other panics, so check one that comes from outside with `Denominator.of(n)`.
+- **Sums and counts** are `Wide`s, which have 256 bits and hold any answer. Print one, or convert it with `to_big()`, `to_i128()` or `to_int()`. The last two return none if it doesn't fit.
+- **For `(a x + b) mod m`,** use the slope `Fraction(a, m)` and the offset `Fraction(b, m)`, and give the limits over `m` too. A remainder's `numerator` is then the usual remainder, since its denominator is always the least common multiple of the line's two.
+
+## Speed
+These are mean times for a call on random lines, from bench/main.stet on one core of a Xeon server. A plain loop there takes about 6 seconds for two billion terms.
+
+| Denominators up to | Terms up to | Sum or count | Weighted sum | Either search |
+|-|-|-|-|-|
+| 2^10 | 2^32 | 100 ns | 150 ns | 70 ns |
+| 2^32 | 2^32 | 230 ns | 300 ns | 180 ns |
+| 2^62 | 2^59 | 400 ns | 470 ns | 360 ns |
+
+A sum or a count of more than 2^59 terms is worked out in pieces of that size, so the longest run takes 32 times as long. Searches aren't split.
+
+## What's proved
+- `term` is the line's exact value, rounded down.
+- Every sum, count and search ends, and none allocates.
+- For each binary digit of the slope's denominator, Euclid's loop makes at most one pass in each piece of a sum or a count, and two in a search. `remainder` and `smallest_remainder` also call the standard `gcd` once, which that bound leaves out.
+- An x that a search returns is inside the run, and `smallest_remainder` is none only for an empty run.
+- Adding, multiplying and dividing `Wide`s is exact, and so are `to_int` and `to_i128`.
+
+## What's only tested
+- That remainders, sums and counts are right, that the smallest remainder is the smallest, and that a first match is a match, is the earliest and is never missed. Short runs are compared with plain loops in big integers, and so is one of two billion terms in machine integers. Runs of up to 2^64 - 1 terms are checked by a separate, textbook algorithm.
+- That no input overflows. The arithmetic is also checked at run time, so a mistake there would panic, and not return a number that had wrapped around.
+- Printing a `Wide`, and `to_big`.
