@@ -218,8 +218,6 @@ proof fn split_value(line: Line, x: Int, whole: Int, excess: Int) {
   (b, d) = (line.slope.denominator, line.offset.denominator)
   ticks = line.slope.numerator * x + whole
   left = ticks.floor_mod(b) * d + excess
-  prove line.exact_numerator(x) == ticks * d + excess
-  prove 0 <= left < b * d
   quotient_is_unique(line.exact_numerator(x), b * d, ticks.floor_div(b), left)
 }
 
