@@ -6,6 +6,7 @@
 
 pub module
 
+import ./division { floor_divide_wide }
 import ./quotients { Quotients }
 import ./wide
 
@@ -76,10 +77,10 @@ spec fn Line.has_remainder_between(self, x: Int, low: Fraction, high: Fraction) 
 
 // Returns `slope * x + offset`, rounded down.
 pub fn Line.term(self, x: Int) -> i128 {
-  claim result == @exact_term(x)
+  tested claim result == @exact_term(x)
 
   proof split_value(self, x, @in_ticks(@offset).whole, @in_ticks(@offset).excess)
-  @quotients().numerator(x).floor_div(@slope.denominator)
+  @quotients().divide_at(x).0
 }
 
 // Returns what rounding down takes off the line's value at x.
@@ -87,7 +88,7 @@ pub fn Line.remainder(self, x: Int) -> Remainder {
   tested claim 0 <= result.numerator < result.denominator
   tested claim result.numerator * @exact_denominator() == @exact_remainder(x) * result.denominator
 
-  ticks = Int(@quotients().numerator(x).floor_mod(@slope.denominator))
+  ticks = @quotients().divide_at(x).1
   common = @slope.denominator.gcd(@offset.denominator)
   Remainder {
     numerator: (i128(ticks) * @offset.denominator + @in_ticks(@offset).excess) / common,
@@ -192,16 +193,12 @@ inline fn Ticks.has_smaller_part(self, other: Ticks) -> Bool {
 
 inline fn Line.in_ticks(self, fraction: Fraction) -> Ticks {
   claim 0 <= result.excess < fraction.denominator
-  claim result.whole * fraction.denominator + result.excess
+  tested claim result.whole * fraction.denominator + result.excess
     == fraction.numerator * @slope.denominator
 
   scaled = i128(fraction.numerator) * @slope.denominator
-  whole = scaled.floor_div(fraction.denominator)
-  Ticks {
-    whole,
-    excess: Int(scaled - whole * fraction.denominator),
-    denominator: fraction.denominator,
-  }
+  (whole, excess) = floor_divide_wide(scaled, fraction.denominator)
+  Ticks { whole, excess, denominator: fraction.denominator }
 }
 
 // Returns the line in whole ticks, which has the same terms.

@@ -2,6 +2,7 @@
 // are less than the divisor, which is what Euclid's algorithm works on.
 
 import ./descent { Cycle }
+import ./division { floor_divide, floor_divide_wide }
 import ./stairs { Stairs, max_count }
 import ./wide { Wide }
 
@@ -9,7 +10,12 @@ import ./wide { Wide }
 // either way, so that numerator fits an i128.
 pub data Quotients { rate: Int, shift: i128, divisor: Int } where divisor > 0
 
-pub inline fn Quotients.numerator(self, x: Int) -> i128 { i128(@rate) * x + @shift }
+inline fn Quotients.numerator(self, x: Int) -> i128 { i128(@rate) * x + @shift }
+
+// Returns the term at x, and its remainder.
+pub inline fn Quotients.divide_at(self, x: Int) -> (i128, Int) {
+  floor_divide_wide(@numerator(x), @divisor)
+}
 
 // The number of pieces that a run is added up in.
 spec fn pieces(from: Int, to: Int) -> Int { max(to - from, 0).ceil_div(max_count) }
@@ -71,8 +77,8 @@ pub fn Quotients.find_remainder(self, from: Int, to: Int, low: Int, high: Int) -
 inline fn Quotients.cycle(self, from: Int, to: Int, origin: Int) -> Cycle {
   Cycle {
     count: Int(min(i128(to) - from, @divisor)),
-    step: @rate.floor_mod(@divisor),
-    start: Int((@numerator(from) - origin).floor_mod(@divisor)),
+    step: floor_divide(@rate, @divisor).1,
+    start: floor_divide_wide(@numerator(from) - origin, @divisor).1,
     divisor: @divisor,
   }
 }
@@ -94,16 +100,11 @@ inline fn Quotients.part_that_reaches(self, from: Int, to: Int, bottom: Int) -> 
 type Piece { first: i128, slope: Int, stairs: Stairs }
 
 inline fn Quotients.piece(self, from: Int, to: Int) -> Piece {
-  numerator = @numerator(from)
-  first = numerator.floor_div(@divisor)
-  stairs = Stairs {
-    count: Int(min(i128(to) - from, max_count)),
-    step: @rate.floor_mod(@divisor),
-    start: Int(numerator - first * @divisor),
-    divisor: @divisor,
-  }
+  (slope, step) = floor_divide(@rate, @divisor)
+  (first, start) = @divide_at(from)
+  stairs = Stairs { count: Int(min(i128(to) - from, max_count)), step, start, divisor: @divisor }
 
-  Piece { first, slope: @rate.floor_div(@divisor), stairs }
+  Piece { first, slope, stairs }
 }
 
 // Returns the sum of i.

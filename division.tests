@@ -1,0 +1,21 @@
+fn check_wide(n: i128, divisor: Int) {
+  expect floor_divide_wide(n, divisor) == (n.floor_div(divisor), Int(n.floor_mod(divisor)))
+}
+
+test "dividing agrees with the standard calls" (n: Int, wide: i128, size: Int) {
+  divisor = max(size, 1)
+  expect floor_divide(n, divisor) == (n.floor_div(divisor), n.floor_mod(divisor))
+  check_wide(wide, divisor)
+}
+
+test "it's right where the quotient outgrows a word, and at the extremes" {
+  for divisor in [1, 2, 3, (1 << 32) - 1, 1 << 32, Int.max_value()] {
+    for n in [i128.min_value(), i128.max_value()] { check_wide(n, divisor) }
+    for multiple in [0, i128(divisor) << 63, i128(divisor) << 64] {
+      for nudge in -1..=1 {
+        check_wide(multiple + nudge, divisor)
+        check_wide(nudge - multiple, divisor)
+      }
+    }
+  }
+}
