@@ -1,7 +1,34 @@
-// Divisions that take one machine division in the usual case, and have no branch on a sign. A
-// caller's signs can't be predicted, and a wrong guess costs more than the division does.
+// Divisions that take one machine division in the usual case, and have no branch on a sign. Signs
+// can't be predicted here, and a wrong guess costs more than the division does.
 
 import ./wide { high_word, low_word }
+
+// A choice between two directions. It's kept as a mask, which is all ones if it's set.
+pub type Flip { mask: Int }
+
+pub inline fn Flip.off() -> Flip { Flip { mask: 0 } }
+pub inline fn Flip.if_negative(n: Int) -> Flip { Flip { mask: n >> 63 } }
+pub inline fn Flip.then(self, other: Flip) -> Flip { Flip { mask: @mask ^ other.mask } }
+pub inline fn Flip.is_set(self) -> Bool { @mask < 0 }
+
+// Returns 1 if it's set, and otherwise 0.
+pub inline fn Flip.count(self) -> Int { -@mask }
+
+// Returns -n if it's set, and otherwise n.
+pub inline fn Flip.negate(self, n: Int) -> Int { (n ^ @mask) - @mask }
+
+// A processor divides numbers of 32 bits nearly twice as fast.
+pub inline fn is_narrow(n: Int) -> Bool { n < 1 << 32 }
+
+// Returns the quotient and the remainder of a number that isn't negative. To divide `narrowly`,
+// both numbers have to be narrow.
+pub inline fn divide(n: Int, divisor: Int, narrowly: Bool = false) -> (Int, Int) {
+  if narrowly {
+    return (Int(u32(n) / u32(divisor)), Int(u32(n) % u32(divisor)))
+  }
+
+  (Int(u64(n) / u64(divisor)), Int(u64(n) % u64(divisor)))
+}
 
 // Returns the quotient, rounded down, and the remainder.
 pub inline fn floor_divide(n: Int, divisor: Int) -> (Int, Int) {
@@ -27,6 +54,23 @@ pub inline fn floor_divide_wide(n: i128, divisor: Int) -> (i128, Int) {
   (low, remainder) = u64(carried).div_wide(low_word(n) ^ u64.wrap(sign), u64(divisor))
   quotient = (i128(high ^ sign) << 64) + (low ^ u64.wrap(sign))
   (quotient, mirror_if(sign < 0, Int(remainder), divisor))
+}
+
+// Four of these can be added up in an Int.
+pub type Small = Int where -(1 << 61) <= it < 1 << 61
+
+// This is `floor_divide_wide`, but returns none unless the quotient is small.
+pub inline fn floor_divide_small(n: i128, divisor: Int) -> (Small, Int)? {
+  require divisor > 0
+  claim if result is some((_, remainder)) { 0 <= remainder < divisor }
+  tested claim if result is some((quotient, remainder)) { quotient * divisor + remainder == n }
+
+  sign = high_word(n) >> 63
+  high = u64.wrap(high_word(n) ^ sign)
+  if high >= u64(divisor) { return none }
+  (size, left) = high.div_wide(low_word(n) ^ u64.wrap(sign), u64(divisor))
+  if size >= 1 << 61 { return none }
+  (if sign < 0 { -1 - Int(size) } else { Int(size) }, mirror_if(sign < 0, Int(left), divisor))
 }
 
 // Given the remainder of n, returns that of `-1 - n` if asked to.

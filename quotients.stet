@@ -2,7 +2,8 @@
 // are less than the divisor, which is what Euclid's algorithm works on.
 
 import ./descent { Cycle }
-import ./division { floor_divide, floor_divide_wide }
+import ./division { Small, floor_divide, floor_divide_small, floor_divide_wide }
+import ./runs { Count, LargeRun, SmallRun, max_weighted_count }
 import ./stairs { Stairs, max_count }
 import ./wide { Wide }
 
@@ -17,34 +18,43 @@ pub inline fn Quotients.divide_at(self, x: Int) -> (i128, Int) {
   floor_divide_wide(@numerator(x), @divisor)
 }
 
-// The number of pieces that a run is added up in.
-spec fn pieces(from: Int, to: Int) -> Int { max(to - from, 0).ceil_div(max_count) }
-
 pub fn Quotients.sum(self, from: Int, to: Int) -> Wide {
   claim terminates
 
-  var total = Wide.of(0), at = from
-  while at < to {
-    decreases pieces(at, to)  // No run has more than 32.
-
-    piece = @piece(at, to)
-    total = total.add(piece.sum())
-    at += piece.stairs.count
-  }
-
-  total
+  if @small_run(from, to) is some(run) { Wide.of(run.sum()) } else { @large_sum(from, to) }
 }
 
 pub fn Quotients.weighted_sum(self, from: Int, to: Int) -> Wide {
   claim terminates
 
+  if @small_run(from, to) is some(run) and run.weighted_sum() is some(sum) { return Wide.of(sum) }
+  @large_weighted_sum(from, to)
+}
+
+// The number of pieces of a given size that a run is added up in.
+spec fn pieces(from: Int, to: Int, size: Count) -> Int { max(to - from, 0).ceil_div(size) }
+
+fn Quotients.large_sum(self, from: Int, to: Int) -> Wide {
   var total = Wide.of(0), at = from
   while at < to {
-    decreases pieces(at, to)  // No run has more than 32.
+    decreases pieces(at, to, max_count)  // No run has more than 16.
 
-    piece = @piece(at, to)
-    total = total.add(piece.weighted_sum(at))
-    at += piece.stairs.count
+    run = @large_run(at, to, max_count)
+    total = total.add(run.sum())
+    at += run.count
+  }
+
+  total
+}
+
+fn Quotients.large_weighted_sum(self, from: Int, to: Int) -> Wide {
+  var total = Wide.of(0), at = from
+  while at < to {
+    decreases pieces(at, to, 1 << 58)  // No run has more than 64.
+
+    run = @large_run(at, to, max_weighted_count(@divisor))
+    total = total.add(run.weighted_sum())
+    at += run.count
   }
 
   total
@@ -96,30 +106,25 @@ inline fn Quotients.part_that_reaches(self, from: Int, to: Int, bottom: Int) -> 
   (from, if margin >= 0 { to } else { from })
 }
 
-// The first terms of a run. Term i of them is `first + slope * i`, plus column i of the stairs.
-type Piece { first: i128, slope: Int, stairs: Stairs }
+// Returns none if the run is empty, or isn't small.
+inline fn Quotients.small_run(self, from: Int, to: Int) -> SmallRun? {
+  count = try Count.of(try to.checked_sub(from))
+  (slope, step) = floor_divide(@rate, @divisor)
+  (first, start) = try floor_divide_small(@numerator(from), @divisor)
+  (last, end) = try floor_divide_small(@numerator(to - 1), @divisor)
+  height = last - first - slope * (count - 1)
+  stairs = Stairs(count - 1, height, step, @divisor, start, end)
+  SmallRun { from, count, first, last, stairs }
+}
 
-inline fn Quotients.piece(self, from: Int, to: Int) -> Piece {
+// Returns the first terms of a run that isn't empty, up to a limit.
+inline fn Quotients.large_run(self, from: Int, to: Int, limit: Count) -> LargeRun {
+  count = Int(min(i128(to) - from, limit))
+  width = count - 1
   (slope, step) = floor_divide(@rate, @divisor)
   (first, start) = @divide_at(from)
-  stairs = Stairs { count: Int(min(i128(to) - from, max_count)), step, start, divisor: @divisor }
-
-  Piece { first, slope, stairs }
-}
-
-// Returns the sum of i.
-inline fn Piece.indexes(self) -> i128 { (i128(@stairs.count) * (@stairs.count - 1)) >> 1 }
-
-inline fn Piece.sum_without_stairs(self) -> Wide {
-  Wide.product(@first, @stairs.count).add(Wide.product(@indexes(), @slope))
-}
-
-inline fn Piece.sum(self) -> Wide { @sum_without_stairs().add(Wide.of(@stairs.sum())) }
-
-// Term i is multiplied by `from + i`.
-inline fn Piece.weighted_sum(self, from: Int) -> Wide {
-  sums = @stairs.sums()
-  squares = Wide.product(@indexes(), 2 * @stairs.count - 1).floor_div(3)
-  by_index = Wide.product(@first, @indexes()).add(squares.mul(@slope)).add(sums.weighted)
-  @sum_without_stairs().add(Wide.of(sums.cells)).mul(from).add(by_index)
+  (last, end) = @divide_at(from + width)
+  rise = last - first
+  height = Int(rise - i128(slope) * width)
+  LargeRun { from, count, first, rise, stairs: Stairs(width, height, step, @divisor, start, end) }
 }

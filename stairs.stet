@@ -1,162 +1,142 @@
 // Sums of `(step * i + start) / divisor` by Euclid's algorithm.
 //
-// Such a sum counts the cells of a staircase. Counting them by rows, and not by columns, swaps
-// `step` with `divisor`. The staircase is then steep, so a trapezoid can be cut off it and added up
-// by a formula. What's left is a much smaller staircase, and so on until nothing is.
+// The terms make a staircase. Its *chord* is the straight line from its first term to its last,
+// and has a formula for its sum. So all that's needed is the area between the stairs and the chord.
+//
+// Counting by rows, and not by columns, swaps `step` with `divisor`. Each row's *tread* is about
+// `divisor / step` columns long, and taking that off leaves a much smaller staircase, whose chord
+// follows the stairs more closely. A *turn* does that, and measures the sliver between the two
+// chords. The slivers add up to the area.
+//
+// The remainders at both ends are followed through the turns. That way nothing that's divided is
+// wider than the divisor, and none of a turn's three divisions has to wait for another.
 
-import ./wide { Wide, high_word, low_word }
+import ./division { Flip, divide, is_narrow }
 
-// A longer run is added up in pieces, so that a turn's heights and weights fit in Ints. They stay
-// under 16 times the first count: as the counts shrink by Euclid's remainders, the weights per
-// column and per row grow by its convergents, so each times its count stays within a few times
-// that.
-pub const max_count = 1 << 59
+// A longer run is added up in pieces, so that a turn's numbers fit in Ints. They stay under 8 times
+// the first width.
+pub const max_count = 1 << 60
 
-// Column i, for i in `0..count`, is `(step * i + start) / divisor` cells high.
-pub data Stairs { count: Int, step: Int, start: Int, divisor: Int }
-  where 1 <= count <= max_count and 0 <= step < divisor and 0 <= start < divisor
+// The stairs rise by `height` from column 0 to column `width`, so that
+// `step * width + start == divisor * height + end`. If they're flipped, `start` and `end` stand for
+// each other. Really swapping them would make each one's division wait for the other's.
+pub data Stairs {
+  width: Int,
+  height: Int,
+  step: Int,
+  divisor: Int,
+  start: Int,
+  end: Int,
+  flip: Flip,
+}
 
-// Column i, for i in `0..count`, is `slope * i + base` cells high. If it overshoots, the stairs
-// that are left have to be taken away from it, and otherwise they're added to it.
-data Trapezoid { count: Int, slope: Int, base: Int, overshoots: Bool }
+// Stairs that rise in most columns are replaced by those that rise in the others, taken from right
+// to left. They have the same area, and their step is at most half the divisor.
+pub inline fn Stairs.new(
+  width: Int,
+  height: Int,
+  step: Int,
+  divisor: Int,
+  start: Int,
+  end: Int,
+) -> Stairs {
+  (other_step, other_height) = (divisor - step, width - height)
+  Stairs {
+    width,
+    height: if other_step < step { other_height } else { height },
+    step: min(step, other_step),
+    divisor,
+    start,
+    end,
+    flip: Flip.if_negative(other_step - step),
+  }
+}
 
-// Returns the number of cells.
-pub fn Stairs.sum(self) -> i128 {
-  claim terminates
+// Returns twice the sum of the terms' heights above the chord.
+pub inline fn Stairs.area(self) -> Int {
+  var area = 0
+  even = @turn_until_even(sliver => { area += sliver.area })
+  area + even.last_turn().area
+}
 
-  var stairs = self, doubled: i128 = 0, sign = 1
+// The new chord has `height` treads, which are taken to be `tread` long. It's `stretch` columns
+// wider than the old one, and its middle is half a row lower and `shift` half columns further left.
+// `area` is twice the area between the two, and `flip` says which way the new stairs run.
+pub data Sliver { height: Int, tread: Int, stretch: Int, shift: Int, area: Int, flip: Flip }
+
+// Returns the stairs that are left for `last_turn`.
+pub inline fn Stairs.turn_until_even(self, visit: fn(Sliver)) -> Stairs {
+  var stairs = self
   spec var turns = 0
-  while stairs.turn() is some(trapezoid) {
+  while not is_narrow(stairs.divisor) {
     // There's at most one turn for each binary digit of the step.
     invariant turns + bits(stairs.step) <= bits(@step)
 
+    if stairs.is_even() { return stairs }
     spec turns += 1
-
-    doubled += i128(trapezoid.sides()) * (sign * trapezoid.count)
-    sign *= trapezoid.sign_of_rest()
+    visit(stairs.turn(narrowly: false))
   }
 
-  doubled >> 1
-}
-
-// `weighted` is the sum of each column's number times its height.
-pub data Sums { cells: i128, weighted: Wide }
-
-// Works out both sums in one pass.
-//
-// Each cell has a weight, which is at first its column's number. The weight is followed through
-// each turn, and stays linear, so a trapezoid's total weight has a formula too.
-pub fn Stairs.sums(self) -> Sums {
-  claim terminates
-
-  var stairs = self, doubled: i128 = 0, sign = 1
-  var weight = Weight { per_column: 1, per_row: 0, corner: 0 }, columns = @count
-
-  // 24 times the total weight is `high * 2^64 + low`. Carrying once at the end is faster than
-  // keeping a Wide.
-  var high: i128 = 0, low: i128 = 0
-  spec var turns = 0
-  while stairs.turn() is some(trapezoid) {
-    // There's at most one turn for each binary digit of the step.
+  while not stairs.is_even() {
     invariant turns + bits(stairs.step) <= bits(@step)
+    invariant stairs.is_reduced() and is_narrow(stairs.divisor)
 
     spec turns += 1
-
-    doubled += i128(trapezoid.sides()) * (sign * trapezoid.count)
-    sign *= trapezoid.sign_of_rest()
-
-    weight = weight.turned(columns, trapezoid.count)
-    columns = trapezoid.count
-    mean = trapezoid.mean_column_weight_times_24(weight)
-    high += i128(high_word(mean)) * columns
-    low += i128(low_word(mean)) * columns
-    weight = weight.of_rest(trapezoid)
+    visit(stairs.turn(narrowly: true))
   }
 
-  times_24 = Wide.product(high, 1 << 64).add(Wide.of(low))
-  Sums { cells: doubled >> 1, weighted: times_24.floor_div(24) }
+  stairs
 }
 
-// The cell in column i and row j weighs `per_column * i + per_row * j + corner`.
-data Weight { per_column: Int, per_row: Int, corner: Int }
-
-// Returns the weight that each cell has once the axes are swapped.
-inline fn Weight.turned(self, columns: Int, rows: Int) -> Weight {
-  Weight {
-    per_column: -@per_row,
-    per_row: -@per_column,
-    corner: @corner + @per_column * columns + @per_row * rows,
-  }
+spec fn Stairs.is_reduced(self) -> Bool {
+  0 <= @step < @divisor and 0 <= @start < @divisor and 0 <= @end < @divisor
 }
 
-// Returns the weight of the stairs that are left. Their rows count up from the top of the
-// trapezoid. If it overshoots, they count down from there, and their weights are negated.
-inline fn Weight.of_rest(self, trapezoid: Trapezoid) -> Weight {
-  sign = trapezoid.sign_of_rest()
-  Weight {
-    per_column: sign * (@per_column + @per_row * trapezoid.slope),
-    per_row: @per_row,
-    corner: sign * (@corner + @per_row * (trapezoid.base + Int(trapezoid.overshoots))),
-  }
-}
+// All the treads of even stairs are the same length, apart from the two that the ends cut short.
+inline fn Stairs.is_even(self) -> Bool { @step <= 1 or @height <= 1 }
 
-// A column weighs half its height times its *ends*, which are the weights of its top and bottom
-// cells, added together. Both factors are linear in i. The mean of such products is the product of
-// their means, plus the product of their slopes times `(count^2 - 1) / 12`.
-inline fn Trapezoid.mean_column_weight_times_24(self, weight: Weight) -> i128 {
-  first_ends = 2 * weight.corner + weight.per_row * (@base + 1)
-  ends_slope = 2 * weight.per_column + weight.per_row * @slope
-  means = i128(3 * @sides()) * (2 * first_ends + ends_slope * (@count - 1))
-  slopes = i128(@rise()) * (ends_slope * (@count + 1))
-  means + slopes
-}
+inline fn Stairs.turn(edit self, narrowly: Bool) -> Sliver {
+  tested claim 0 <= 2 * @step <= old @step
 
-// Swaps the axes, and cuts off a trapezoid. Returns none if there are no cells left.
-//
-// Columns are numbered from 0, and rows from 1. The swap moves the cell in column i and row j to
-// column `rows - j` and row `count - i`.
-inline fn Stairs.turn(edit self) -> Trapezoid? {
-  claim if result is not none { old @step > 0 and 2 * @step <= old @step }
+  // The first tread begins `before` columns before the first term, and the last tread `after`
+  // columns before the last term.
+  (short_tread, spare) = divide(@divisor, @step, narrowly)
+  (before, start) = divide(@start, @step, narrowly)
+  (after, end) = divide(@end, @step, narrowly)
 
-  (rows, spare) = divide_wide(i128(@step) * (@count - 1) + @start, @divisor)
-  if rows == 0 { return none }
+  // Rounding the tread to the nearest integer at least halves the step, and saves nearly a third of
+  // the turns. If it's rounded down, the stairs that are left run the other way.
+  lack = @step - spare
+  flip = Flip.if_negative(spare - lack)
+  tread = short_tread + 1 - flip.count()
 
-  (slope, step) = divide(@divisor, @step)
-  (base, start) = divide(spare, @step)
-
-  // Rounding the slope to the nearest integer at least halves the step, and saves nearly a third of
-  // the turns. Which way it goes can't be predicted, so a mask chooses in place of a branch.
-  overshoots = step > @step - step
+  stretch = @flip.negate(before - after)
+  shift = before + after + 1
+  (width, height) = (@width + stretch, @height)
   self = Stairs {
-    count: rows,
-    step: min(step, @step - step),
-    start: start + ((@step - 1 - start - start) & -Int(overshoots)),
+    width: height,
+    height: flip.negate(tread * height - width),
+    step: min(spare, lack),
     divisor: @step,
+    start,
+    end,
+    flip: @flip.then(flip),
   }
 
-  // Any slope will do for a single column, and the true one could make its weight overflow.
-  nearest = if rows == 1 { 0 } else { slope + Int(overshoots) }
-  Trapezoid { count: rows, slope: nearest, base: base + 1, overshoots }
+  Sliver { height, tread, stretch, shift, area: height * shift - width, flip }
 }
 
-inline fn Trapezoid.sign_of_rest(self) -> Int { 1 - 2 * Int(@overshoots) }
+// Even stairs leave nothing once their treads are taken off.
+pub inline fn Stairs.last_turn(self) -> Sliver {
+  // With no whole tread, any length will do, and the true one could make a weight overflow.
+  tread = if @height > 1 { @divisor } else { 0 }
+  end = if @flip.is_set() { @start } else { @end }
+  (after, _) = divide(if @height > 0 { end } else { 0 }, max(@step, 1))
 
-// Returns how much higher the last column is than the first.
-inline fn Trapezoid.rise(self) -> Int { @slope * (@count - 1) }
-
-// Returns the heights of the first and the last column, added together.
-inline fn Trapezoid.sides(self) -> Int { 2 * @base + @rise() }
-
-// Returns the quotient and the remainder of a number that isn't negative, by one machine division.
-inline fn divide(n: Int, divisor: Int) -> (Int, Int) {
-  quotient = u64(n) / u64(divisor)
-  (Int(quotient), Int(u64(n) - quotient * u64(divisor)))
-}
-
-// The same for a wider number. The quotient has to fit an Int.
-inline fn divide_wide(n: i128, divisor: Int) -> (Int, Int) {
-  (quotient, remainder) = u64(high_word(n)).div_wide(low_word(n), u64(divisor))
-  (Int(quotient), Int(remainder))
+  width = tread * @height
+  stretch = width - @width
+  shift = 2 * after + 1 + stretch
+  Sliver { height: @height, tread, stretch, shift, area: @height * shift - width, flip: Flip.off() }
 }
 
 // The number of binary digits in n.

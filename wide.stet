@@ -117,3 +117,5 @@ pub inline fn high_word(n: i128) -> Int {
 }
 
 pub inline fn low_word(n: i128) -> u64 { u64.wrap(n) }
+
+pub inline fn full_product(a: Int, b: Int) -> i128 { i128(a) * b }

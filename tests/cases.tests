@@ -109,5 +109,23 @@ pub fn long_cases() -> List<Case> {
     cases.push(Case { line: Line { slope }, from: -rng.below(reach), to: 1 + rng.below(reach) })
   }
 
+  for _ in 0..1000 { cases.push(edge_case(edit rng)) }
+
   cases
+}
+
+// Returns a number within 2 of 2^n, for one of the n's.
+fn near_power(edit rng: Rng, powers: [Int]) -> Int {
+  (1 << powers[rng.below(powers.size)]) + rng.below(5) - 2
+}
+
+// Returns a case whose denominator, length and terms are near the sizes at which the package
+// changes from one width of arithmetic to another.
+pub fn edge_case(edit rng: Rng) -> Case {
+  denominator = near_power(edit rng, [2, 31, 32, 33, 58, 60, 62])
+  numerator = if rng.chance(0.5) { rng.below(denominator) } else { any_int(edit rng) }
+  offset = Fraction(near_power(edit rng, [1, 4, 20, 40, 56, 61]) * (1 - 2 * rng.below(2)))
+  from = near_power(edit rng, [1, 40, 57, 58]) * (rng.below(3) - 1)
+  to = from + near_power(edit rng, [2, 20, 32, 40, 57, 58, 60, 61])
+  Case { line: Line { slope: Fraction(numerator, denominator), offset }, from, to }
 }

@@ -23,3 +23,20 @@ test "a long weighted sum is what the textbook recursion gives" {
 test "any weighted sum is what the textbook recursion gives" (line: Line, from: Int, to: Int) {
   expect line.weighted_sum(from, to).to_big() == textbook.weighted_sum(line, from, to)
 }
+
+test "both sums are right for every small step, start and length" {
+  for divisor in 1..=21 {
+    for step in 0..divisor {
+      for start in 0..divisor {
+        line = Line { slope: Fraction(step, divisor), offset: Fraction(start, divisor) }
+        var sum = 0, weighted = 0
+        for x in 0..=2 * divisor {
+          sum += (step * x + start) / divisor
+          weighted += x * ((step * x + start) / divisor)
+          expect line.sum(0, x + 1).to_int() == sum
+          expect line.weighted_sum(0, x + 1).to_int() == weighted
+        }
+      }
+    }
+  }
+}

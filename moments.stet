@@ -1,0 +1,59 @@
+// Weighs the area between a staircase and its chord, which is what a weighted sum needs.
+//
+// A point's weight is how many columns it is to the right of the run's middle. That stays linear
+// through each turn, so a sliver's total weight, or *moment*, has a formula.
+
+import ./stairs { Sliver, Stairs }
+import ./wide { full_product }
+
+// `area` is twice the sum of the terms' heights above the chord. `moment` is 24 times the sum of
+// each of those heights times its weight.
+pub data Moments { area: Int, moment: i128 }
+
+pub inline fn Moments.of(stairs: Stairs) -> Moments {
+  var weight = Weight {
+    per_column: stairs.flip.negate(1),
+    per_row: 0,
+    across: stairs.flip.negate(stairs.width),
+    ends: 0,
+  }
+
+  var total = Total { corners: stairs.flip.negate(-2 * stairs.height) }
+  even = stairs.turn_until_even(sliver => total.add(sliver, edit weight))
+  total.corners += weight.per_column * even.height
+  total.add(even.last_turn(), edit weight)
+  Moments { area: total.area, moment: total.moment + total.corners }
+}
+
+// A weight goes up by `per_column` for each column, and down by `per_row` for each row. `across` is
+// the weight of the chord's last point less that of its first, and `ends` is their sum.
+data Weight { per_column: Int, per_row: Int, across: Int, ends: Int }
+
+// A sum follows the straight lines from term to term, and a turn cuts the steps' corners another
+// way. That leaves the area as it was, but moves a little of it. Most of what one turn moves, the
+// next moves back, so `corners` only has the rest, and what the first and the last turn leave.
+data Total { area: Int = 0, moment: i128 = 0, corners: Int }
+
+// Adds a sliver, and carries the weight over to the stairs that are left.
+inline fn Total.add(edit self, sliver: Sliver, edit weight: Weight) {
+  Weight { per_column, per_row, across, ends } = weight
+  @area += sliver.area
+  @corners -= per_row * sliver.stretch
+
+  // The area is weighed halfway between the two chords' middles.
+  new_ends = ends - per_column * sliver.shift + per_row
+  @moment += full_product(3 * sliver.area, ends + new_ends)
+
+  // But it leans toward the sliver's thicker end, and each tread leans by its own length.
+  new_across = across + per_column * sliver.stretch
+  lean = sliver.height * -sliver.stretch
+  @moment += full_product(lean, across)
+  @moment += full_product(lean + 3 * sliver.shift - 2 * sliver.tread, new_across)
+
+  weight = Weight {
+    per_column: sliver.flip.negate(per_column * sliver.tread - per_row),
+    per_row: per_column,
+    across: sliver.flip.negate(new_across),
+    ends: new_ends,
+  }
+}
