@@ -132,7 +132,7 @@ pub fn Line.count_under(self, from: Int, to: Int, bottom: Int) -> Wide {
   // With part of a tick left over, the line meets no grid point. Otherwise, lowering it by a tick
   // loses just those that it meets.
   var lowered = @quotients()
-  if @in_ticks(@offset).excess == 0 { lowered.shift -= 1 }
+  lowered.shift -= Int(@in_ticks(@offset).excess == 0)
   lowered.count(from, to, bottom)
 }
 

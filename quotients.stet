@@ -61,7 +61,29 @@ fn Quotients.large_weighted_sum(self, from: Int, to: Int) -> Wide {
 }
 
 // Counts the pairs (x, y) with x in the run, and y from `bottom` up to and including the term at x.
-pub fn Quotients.count(self, from: Int, to: Int, bottom: Int) -> Wide {
+pub inline fn Quotients.count(self, from: Int, to: Int, bottom: Int) -> Wide {
+  reach = @small_reach(bottom) else return @general_count(from, to, bottom)
+  start = if @rate > 0 { max(from, -reach) } else { from }
+  end = if @rate > 0 { to } else { min(to, reach + 1) }
+  if start >= end { return Wide.of(0) }
+
+  // Moving the bottom to row 1 makes each term its column's count.
+  Quotients { ..self, shift: @margin(bottom) + @divisor }.sum(start, end)
+}
+
+// Returns how far x can go downhill from 0 with its term still reaching the bottom, or none if
+// finding that takes wider numbers.
+inline fn Quotients.small_reach(self, bottom: Int) -> Small? {
+  if @rate == 0 or @rate == Int.min_value() { return none }
+  (reach, _) = try floor_divide_small(@margin(bottom), @rate.abs())
+  reach
+}
+
+// A term reaches the bottom if `rate * x + margin >= 0`.
+inline fn Quotients.margin(self, bottom: Int) -> i128 { @shift - i128(bottom) * @divisor }
+
+// This also covers a line that crosses the bottom far away, or never.
+fn Quotients.general_count(self, from: Int, to: Int, bottom: Int) -> Wide {
   (start, end) = @part_that_reaches(from, to, bottom)
   if start >= end { return Wide.of(0) }
   @sum(Int(start), Int(end)).add(Wide.product(end - start, 1 - i128(bottom)))
@@ -96,8 +118,7 @@ inline fn Quotients.cycle(self, from: Int, to: Int, origin: Int) -> Cycle {
 // Returns the part of the run whose terms are at least `bottom`. If it's empty, its ends may not
 // fit in Ints.
 inline fn Quotients.part_that_reaches(self, from: Int, to: Int, bottom: Int) -> (i128, i128) {
-  // A term reaches the bottom if `rate * x + margin >= 0`.
-  margin = @shift - i128(bottom) * @divisor
+  margin = @margin(bottom)
   if @rate > 0 { return (max(i128(from), -margin.floor_div(@rate)), to) }
   if @rate < 0 {
     return (from, min(i128(to), margin.floor_div(-i128(@rate)) + 1))

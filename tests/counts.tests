@@ -62,3 +62,14 @@ test "a long count is what bisection and the textbook recursion give" {
 test "any count is what they give" (line: Line, from: Int, to: Int, bottom: Int) {
   check_with_textbook(line, from, to, bottom)
 }
+
+test "a line may cross the bottom at any distance" {
+  for slope in [Fraction(1), Fraction(-1), Fraction(1, 2), Fraction(-1, 2)] {
+    for nudge in -2..=2 {
+      for bottom in [(1 << 60) + nudge, (1 << 61) + nudge, (1 << 62) + nudge] {
+        check_with_textbook(Line { slope }, lowest, highest, bottom)
+        check_with_textbook(Line { slope }, lowest, highest, -bottom)
+      }
+    }
+  }
+}
