@@ -1,66 +1,114 @@
-// Finds low values of `(step * i + start) % divisor`, by going from each record low to the next.
+// Finds low values of `(step * i + start) % divisor`, by Euclid's algorithm.
 //
-// Moving i on by some distance always changes the value by the same amount, modulo the divisor. The
-// search keeps two such strides, one that raises the value and one that lowers it, such that any
-// stride with a smaller rise or drop is at least as long as both together. Adding one to the other
-// keeps that true, and is a step of Euclid's algorithm. So the first lowering stride that doesn't
-// go below 0 leads to the next record, and repeating it leads to the records after that.
+// The values go in *laps*. In each they rise or fall by one step at a time, until they wrap around.
+// A lap has one value that's less than the step, which is its *low*. The lows make a cycle of their
+// own, with the step for its divisor. So a search goes to the next low, *turns* to the cycle of
+// lows, and does that again. Only in its last lap does it have to look at the other values.
 
+import ./division { Flip, divide, divide_nearest, is_narrow }
 import ./stairs { bits }
 
-// The value at i is `(step * i + start) % divisor`, for i in `0..count`.
-pub data Cycle { count: Int, step: Int, start: Int, divisor: Int }
-  where count >= 1 and 0 <= step < divisor and 0 <= start < divisor
+// The value at i is `(step * i + start) % divisor`, for i in `0..=last`.
+pub data Cycle { last: Int, step: Int, start: Int, divisor: Int }
+  where last >= 0 and 0 <= step < divisor and 0 <= start < divisor
 
 pub data Low { at: Int, value: Int }
 
-// `length * step` is `change` for a raising stride, and `-change` for a lowering one, modulo the
-// divisor. `up.length * down.change + down.length * up.change` is always the divisor, which is why
-// no length overflows.
-data Stride { length: Int, change: Int }
+// Returns the first place that has the lowest value.
+pub inline fn Cycle.lowest(self) -> Low {
+  tested claim 0 <= result.at <= @last
 
-// Returns the first place whose value is at most `target`. If there's none, it returns the first
-// place that has the lowest value.
-pub fn Cycle.descend(self, target: Int) -> Low {
-  require target >= 0
-  claim 0 <= result.at < @count
-  claim terminates
+  (walk, low) = @descend(0, may_stay: true)
+  at = @last - walk.room
+  if low.at <= walk.room { return Low { at: at + low.at, value: low.value } }
 
-  var at = 0, value = @start
-  var up = Stride { length: 1, change: @step }, down = Stride { length: 0, change: @divisor }
-  spec var passes = 0
-  while value > target and up.change > 0 {
-    invariant 0 <= at < @count and 0 <= value < down.change and 0 <= up.change < down.change
-    invariant up.length > 0 and down.length >= 0
-    decreases up.change + value
-
-    // Each pass at least halves the rise or the value.
-    invariant passes + bits(up.change) + bits(value) <= bits(@step) + bits(@start)
-
-    spec passes += 1
-
-    // Shrink the drop until it can be taken from the value, or from the rise.
-    down = down.plus(up, (down.change - max(value, up.change) - 1) / up.change + 1)
-
-    // Later strides are no shorter, so once one leaves the run, the search is over.
-    room = @count - 1 - at
-    if down.length > room { break }
-
-    repeats = value / down.change
-    if value - repeats * down.change <= target or repeats * down.length > room {
-      last = min((value - target - 1) / down.change + 1, room / down.length)
-      return Low { at: at + last * down.length, value: value - last * down.change }
-    }
-
-    at += repeats * down.length
-    value -= repeats * down.change
-    up = up.plus(down, up.change / down.change)
-  }
-
-  Low { at, value }
+  // The run ends partway through a lap, which is only worth following if it falls.
+  (steps, _) = divide(if walk.rises.is_set() { 0 } else { walk.room }, walk.stride)
+  Low { at: at + steps * walk.stride, value: walk.value - steps * walk.step }
 }
 
-// Follows this stride by one that goes the other way, `times` times.
-inline fn Stride.plus(self, opposite: Stride, times: Int) -> Stride {
-  Stride { length: @length + times * opposite.length, change: @change - times * opposite.change }
+// Returns the first place whose value is at most `target`.
+pub inline fn Cycle.first_at_most(self, target: Int) -> Int? {
+  require target >= 0
+  tested claim if result is some(at) { 0 <= at <= @last }
+
+  if @start <= target { return 0 }
+  (walk, low) = @descend(target, may_stay: false)
+  if low.value > target { return none }
+
+  // A lap that falls may meet the target some steps before its low.
+  (early, _) = divide(if walk.rises.is_set() { 0 } else { target - low.value }, walk.step)
+  distance = low.at - early * walk.stride
+  if distance <= walk.room { @last - walk.room + distance } else { none }
+}
+
+// Turns until the next low meets the target or is outside the run, or the values stop changing.
+// Returns that low, and the walk just before it.
+inline fn Cycle.descend(self, target: Int, may_stay: Bool) -> (Walk, Low) {
+  // To rise by more than half the divisor is to fall by the rest of it.
+  drop = @divisor - @step
+  var walk = Walk {
+    room: @last,
+    value: @start,
+    step: min(@step, drop),
+    divisor: @divisor,
+    rises: Flip.if_negative(@step - drop),
+    stride: 1,
+    wrap: 0,
+  }
+
+  spec var turns = 0
+  while walk.step > 0 and not is_narrow(walk.divisor) {
+    // There's at most one turn for each binary digit of the step.
+    invariant turns + bits(walk.step) <= bits(@step)
+
+    low = walk.next_low(may_stay, narrowly: false)
+    if low.value <= target or low.at > walk.room { return (walk, low) }
+    walk.turn(low, narrowly: false)
+    spec turns += 1
+  }
+
+  while walk.step > 0 {
+    invariant turns + bits(walk.step) <= bits(@step)
+    invariant 0 <= walk.step < walk.divisor and 0 <= walk.value < walk.divisor
+    invariant walk.step == 0 or is_narrow(walk.divisor)
+
+    low = walk.next_low(may_stay, narrowly: true)
+    if low.value <= target or low.at > walk.room { return (walk, low) }
+    walk.turn(low, narrowly: true)
+    spec turns += 1
+  }
+
+  (walk, Low { at: 0, value: walk.value })
+}
+
+// A place in a cycle, which has `room` of the run's places after it. A step moves on by `stride` of
+// those, and by `wrap` more if it wraps around. `stride * divisor + wrap * step` is always the
+// first divisor, which is why no distance overflows.
+data Walk { room: Int, value: Int, step: Int, divisor: Int, rises: Flip, stride: Int, wrap: Int }
+
+// Returns the next low, with its place counted from here. A walk that's at a low already has to
+// stay there if that might be the answer. Otherwise it's faster not to check.
+inline fn Walk.next_low(self, may_stay: Bool, narrowly: Bool) -> Low {
+  // A lap that falls ends at its low. One that rises takes one more step, to the next lap's.
+  (steps, left) = divide(@rises.mirror(@value, @divisor), @step, narrowly)
+  at = steps * @stride + @rises.keep(@stride + @wrap)
+  value = @rises.mirror(left, @step)
+
+  stays = may_stay and @value < @step
+  Low { at: if stays { 0 } else { at }, value: if stays { @value } else { value } }
+}
+
+// Moves to a low, and changes to the cycle of lows.
+inline fn Walk.turn(edit self, low: Low, narrowly: Bool) {
+  lap = divide_nearest(@divisor, @step, narrowly)
+  self = Walk {
+    room: @room - low.at,
+    value: low.value,
+    step: lap.miss,
+    divisor: @step,
+    rises: @rises.then(lap.is_short),
+    stride: lap.quotient * @stride + @wrap,
+    wrap: lap.is_short.negate(-@stride),
+  }
 }

@@ -11,11 +11,17 @@ pub inline fn Flip.if_negative(n: Int) -> Flip { Flip { mask: n >> 63 } }
 pub inline fn Flip.then(self, other: Flip) -> Flip { Flip { mask: @mask ^ other.mask } }
 pub inline fn Flip.is_set(self) -> Bool { @mask < 0 }
 
-// Returns 1 if it's set, and otherwise 0.
-pub inline fn Flip.count(self) -> Int { -@mask }
-
 // Returns -n if it's set, and otherwise n.
 pub inline fn Flip.negate(self, n: Int) -> Int { (n ^ @mask) - @mask }
+
+// Returns n if it's set, and otherwise 0.
+pub inline fn Flip.keep(self, n: Int) -> Int { n & @mask }
+
+// If it's set, this counts a remainder down from the top. That turns n's into that of `-1 - n`.
+pub inline fn Flip.mirror(self, remainder: Int, divisor: Int) -> Int {
+  mirrored = divisor - 1 - remainder
+  if @is_set() { mirrored } else { remainder }
+}
 
 // A processor divides numbers of 32 bits nearly twice as fast.
 pub inline fn is_narrow(n: Int) -> Bool { n < 1 << 32 }
@@ -30,6 +36,22 @@ pub inline fn divide(n: Int, divisor: Int, narrowly: Bool = false) -> (Int, Int)
   (Int(u64(n) / u64(divisor)), Int(u64(n) % u64(divisor)))
 }
 
+// `quotient` times the divisor is `miss` away from the number that was divided, and below it if
+// `is_short` is set.
+pub data Nearest { quotient: Int, miss: Int, is_short: Flip }
+
+// Euclid's algorithm takes nearly a third fewer steps if it rounds to the nearest integer.
+pub inline fn divide_nearest(n: Int, divisor: Int, narrowly: Bool) -> Nearest {
+  require n >= 0, divisor > 0
+  require not narrowly or (is_narrow(n) and is_narrow(divisor))
+  tested claim 0 <= 2 * result.miss <= divisor
+
+  (quotient, spare) = divide(n, divisor, narrowly)
+  lack = divisor - spare
+  is_short = Flip.if_negative(spare - lack)
+  Nearest { quotient: quotient + is_short.mask + 1, miss: min(spare, lack), is_short }
+}
+
 // Returns the quotient, rounded down, and the remainder.
 pub inline fn floor_divide(n: Int, divisor: Int) -> (Int, Int) {
   require divisor > 0
@@ -39,7 +61,7 @@ pub inline fn floor_divide(n: Int, divisor: Int) -> (Int, Int) {
   // Flipping the bits of a negative n gives `-1 - n`, whose quotient is n's with its bits flipped.
   sign = n >> 63
   size = u64(n ^ sign)
-  (Int(size / u64(divisor)) ^ sign, mirror_if(n < 0, Int(size % u64(divisor)), divisor))
+  (Int(size / u64(divisor)) ^ sign, Flip.if_negative(n).mirror(Int(size % u64(divisor)), divisor))
 }
 
 // The same for a wider number.
@@ -53,7 +75,7 @@ pub inline fn floor_divide_wide(n: i128, divisor: Int) -> (i128, Int) {
   if carried >= divisor { (high, carried) = (carried / divisor, carried % divisor) }
   (low, remainder) = u64(carried).div_wide(low_word(n) ^ u64.wrap(sign), u64(divisor))
   quotient = (i128(high ^ sign) << 64) + (low ^ u64.wrap(sign))
-  (quotient, mirror_if(sign < 0, Int(remainder), divisor))
+  (quotient, Flip.if_negative(sign).mirror(Int(remainder), divisor))
 }
 
 // Four of these can be added up in an Int.
@@ -70,10 +92,8 @@ pub inline fn floor_divide_small(n: i128, divisor: Int) -> (Small, Int)? {
   if high >= u64(divisor) { return none }
   (size, left) = high.div_wide(low_word(n) ^ u64.wrap(sign), u64(divisor))
   if size >= 1 << 61 { return none }
-  (if sign < 0 { -1 - Int(size) } else { Int(size) }, mirror_if(sign < 0, Int(left), divisor))
-}
-
-// Given the remainder of n, returns that of `-1 - n` if asked to.
-pub inline fn mirror_if(is_mirrored: Bool, remainder: Int, divisor: Int) -> Int {
-  if is_mirrored { divisor - 1 - remainder } else { remainder }
+  (
+    if sign < 0 { -1 - Int(size) } else { Int(size) },
+    Flip.if_negative(sign).mirror(Int(left), divisor),
+  )
 }

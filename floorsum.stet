@@ -88,7 +88,11 @@ pub fn Line.remainder(self, x: Int) -> Remainder {
   tested claim 0 <= result.numerator < result.denominator
   tested claim result.numerator * @exact_denominator() == @exact_remainder(x) * result.denominator
 
-  ticks = @quotients().divide_at(x).1
+  @remainder_of(@quotients().divide_at(x).1)
+}
+
+// Returns the remainder that has this many whole ticks.
+inline fn Line.remainder_of(self, ticks: Int) -> Remainder {
   common = @slope.denominator.gcd(@offset.denominator)
   Remainder {
     numerator: (i128(ticks) * @offset.denominator + @in_ticks(@offset).excess) / common,
@@ -149,8 +153,8 @@ pub fn Line.smallest_remainder(self, from: Int, to: Int) -> Smallest? {
   claim terminates
   claim never allocates
 
-  at = try @quotients().find_smallest_remainder(from, to)
-  Smallest { at, remainder: @remainder(at) }
+  low = try @quotients().smallest_remainder(from, to)
+  Smallest { at: low.at, remainder: @remainder_of(low.value) }
 }
 
 // Returns the first x in a run whose remainder is at least `low` and at most `high`, or none if

@@ -1,7 +1,7 @@
 // Sums and searches over a run of quotients of any size and sign. This reduces each to numbers that
 // are less than the divisor, which is what Euclid's algorithm works on.
 
-import ./descent { Cycle }
+import ./descent { Cycle, Low }
 import ./division { Small, floor_divide, floor_divide_small, floor_divide_wide }
 import ./runs { Count, LargeRun, SmallRun, max_weighted_count }
 import ./stairs { Stairs, max_count }
@@ -89,10 +89,11 @@ fn Quotients.general_count(self, from: Int, to: Int, bottom: Int) -> Wide {
   @sum(Int(start), Int(end)).add(Wide.product(end - start, 1 - i128(bottom)))
 }
 
-// Returns the first x in the run that has its smallest remainder.
-pub fn Quotients.find_smallest_remainder(self, from: Int, to: Int) -> Int? {
+// Returns the run's smallest remainder, and the first x that has it.
+pub inline fn Quotients.smallest_remainder(self, from: Int, to: Int) -> Low? {
   if from >= to { return none }
-  from + @cycle(from, to, 0).descend(0).at
+  low = @cycle(from, to, 0).lowest()
+  Low { ..low, at: from + low.at }
 }
 
 // Returns the first x in the run whose remainder is from `low` to `high`, including both.
@@ -100,15 +101,14 @@ pub fn Quotients.find_remainder(self, from: Int, to: Int, low: Int, high: Int) -
   require 0 <= low <= high < @divisor
 
   if from >= to { return none }
-  found = @cycle(from, to, low).descend(high - low)
-  if found.value <= high - low { from + found.at } else { none }
+  from + (try @cycle(from, to, low).first_at_most(high - low))
 }
 
 // Returns a run's remainders, less `origin` and modulo the divisor. They repeat after `divisor`
 // terms, so a search needn't look any further.
 inline fn Quotients.cycle(self, from: Int, to: Int, origin: Int) -> Cycle {
   Cycle {
-    count: Int(min(i128(to) - from, @divisor)),
+    last: min(to.checked_sub(from) else @divisor, @divisor) - 1,
     step: floor_divide(@rate, @divisor).1,
     start: floor_divide_wide(@numerator(from) - origin, @divisor).1,
     divisor: @divisor,

@@ -11,7 +11,7 @@
 // The remainders at both ends are followed through the turns. That way nothing that's divided is
 // wider than the divisor, and none of a turn's three divisions has to wait for another.
 
-import ./division { Flip, divide, is_narrow }
+import ./division { Flip, Nearest, divide, divide_nearest, is_narrow }
 
 // A longer run is added up in pieces, so that a turn's numbers fit in Ints. They stay under 8 times
 // the first width.
@@ -98,25 +98,22 @@ inline fn Stairs.is_even(self) -> Bool { @step <= 1 or @height <= 1 }
 inline fn Stairs.turn(edit self, narrowly: Bool) -> Sliver {
   tested claim 0 <= 2 * @step <= old @step
 
+  // If the tread is rounded down, the stairs that are left run the other way.
+  Nearest { quotient: tread, miss: step, is_short: flip } =
+    divide_nearest(@divisor, @step, narrowly)
+
   // The first tread begins `before` columns before the first term, and the last tread `after`
   // columns before the last term.
-  (short_tread, spare) = divide(@divisor, @step, narrowly)
   (before, start) = divide(@start, @step, narrowly)
   (after, end) = divide(@end, @step, narrowly)
-
-  // Rounding the tread to the nearest integer at least halves the step, and saves nearly a third of
-  // the turns. If it's rounded down, the stairs that are left run the other way.
-  lack = @step - spare
-  flip = Flip.if_negative(spare - lack)
-  tread = short_tread + 1 - flip.count()
-
   stretch = @flip.negate(before - after)
   shift = before + after + 1
+
   (width, height) = (@width + stretch, @height)
   self = Stairs {
     width: height,
     height: flip.negate(tread * height - width),
-    step: min(spare, lack),
+    step,
     divisor: @step,
     start,
     end,

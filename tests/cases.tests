@@ -84,6 +84,16 @@ pub fn short_cases() -> List<Case> {
     cases.push(Case { line: any_line(edit rng), from, to: from + size })
   }
 
+  // These have a large common factor, so Euclid's algorithm ends while its numbers are still wide.
+  for Fraction { numerator, denominator } in small_fractions(8) {
+    for factor in [1 << 30, (1 << 32) + 1, 1 << 59] {
+      slope = Fraction(numerator * factor, denominator * factor)
+      for offset in [Fraction(0), any_fraction(edit rng)] {
+        cases.push(Case { line: Line { slope, offset }, from: -3, to: rng.below(20) })
+      }
+    }
+  }
+
   cases
 }
 
