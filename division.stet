@@ -97,3 +97,20 @@ pub inline fn floor_divide_small(n: i128, divisor: Int) -> (Small, Int)? {
     Flip.if_negative(sign).mirror(Int(left), divisor),
   )
 }
+
+// Returns the greatest common divisor. One division brings the two numbers to the same size, and
+// from there subtracting and halving is faster.
+pub inline fn gcd(a: Int, b: Int) -> Int {
+  require a > 0, b > 0
+  tested claim result == a.gcd(b)
+
+  small = u64(min(a, b))
+  rest = small - u64(max(a, b)) % small  // Unlike the remainder, this is never 0.
+  twos = (small | rest).trailing_zeros()
+  var x = small >> small.trailing_zeros(), y = rest >> rest.trailing_zeros()
+  while x != y {
+    (x, y) = (min(x, y), (max(x, y) - min(x, y)) >> (x ^ y).trailing_zeros())
+  }
+
+  Int(x << twos)
+}

@@ -28,3 +28,12 @@ test "it's right where the quotient outgrows a word, and at the extremes" {
     }
   }
 }
+
+test "gcd agrees with the standard one" (a: u32, b: u32, factor: u16, twos: u8) {
+  common = (Int(factor) + 1) << (twos % 15)
+  (x, y) = ((Int(a) + 1) * common, (Int(b) + 1) * common)
+  expect gcd(x, y) == x.gcd(y)
+}
+
+expect gcd(Int.max_value(), 1 << 62) == 1
+expect gcd(Int.max_value(), Int.max_value()) == Int.max_value()

@@ -6,9 +6,9 @@
 
 pub module
 
-import ./division { floor_divide_wide }
+import ./division { divide, floor_divide_wide, gcd }
 import ./quotients { Quotients }
-import ./wide
+import ./wide { full_product }
 
 pub type Wide = wide.Wide
 pub type Denominator = Int where it > 0
@@ -93,10 +93,17 @@ pub fn Line.remainder(self, x: Int) -> Remainder {
 
 // Returns the remainder that has this many whole ticks.
 inline fn Line.remainder_of(self, ticks: Int) -> Remainder {
-  common = @slope.denominator.gcd(@offset.denominator)
+  if @slope.denominator == @offset.denominator {
+    return Remainder { numerator: ticks, denominator: @slope.denominator }
+  }
+
+  // The common factor divides the excess too.
+  common = gcd(@slope.denominator, @offset.denominator)
+  (per_tick, _) = divide(@offset.denominator, common)
+  (part, _) = divide(@in_ticks(@offset).excess, common)
   Remainder {
-    numerator: (i128(ticks) * @offset.denominator + @in_ticks(@offset).excess) / common,
-    denominator: i128(@slope.denominator) * (@offset.denominator / common),
+    numerator: full_product(ticks, per_tick) + part,
+    denominator: full_product(@slope.denominator, per_tick),
   }
 }
 

@@ -24,3 +24,10 @@ test "terms and remainders agree with big integers" {
       == plain.remainder(line, x).mul(Integer.from_i128(remainder.denominator))
   }
 }
+
+test "a remainder's denominator is the least common multiple of the line's two" {
+  for case in cases.short_cases() {
+    (a, b) = (case.line.slope.denominator, case.line.offset.denominator)
+    expect case.line.remainder(case.from).denominator == i128(a) * (b / a.gcd(b))
+  }
+}
