@@ -8,7 +8,7 @@ pub module
 
 import ./division { divide, floor_divide_wide, gcd }
 import ./quotients { Quotients }
-import ./wide { full_product }
+import ./wide { full_product, high_word, low_word }
 
 pub type Wide = wide.Wide
 pub type Denominator = Int where it > 0
@@ -182,13 +182,15 @@ pub fn Line.first_remainder_between(
   claim terminates
   claim never allocates
 
+  if high.numerator < 0 { return none }
+
   // Each remainder is some whole ticks, and the same part of a tick that the offset has. So a limit
   // moves in by a tick if that part would take a remainder past it.
-  (offset, lower, upper) = (@in_ticks(@offset), @in_ticks(low), @in_ticks(high))
-  fewest = max(lower.whole + Int(offset.has_smaller_part(lower)), 0)
-  most = min(upper.whole - Int(upper.has_smaller_part(offset)), @slope.denominator - 1)
+  (offset, lower, upper) = (@in_ticks(@offset), @limit_in_ticks(low), @limit_in_ticks(high))
+  fewest = Int(lower.whole) + Int(offset.has_smaller_part(lower))
+  most = min(Int(upper.whole) - Int(upper.has_smaller_part(offset)), @slope.denominator - 1)
   if fewest > most { return none }
-  @quotients().find_remainder(from, to, Int(fewest), Int(most))
+  @quotients().find_remainder(from, to, fewest, most)
 }
 
 // A *tick* is 1 over the slope's denominator. The line moves by whole ticks from one x to the next,
@@ -199,7 +201,7 @@ pub fn Line.first_remainder_between(
 type Ticks { whole: i128, excess: Int, denominator: Denominator }
 
 inline fn Ticks.has_smaller_part(self, other: Ticks) -> Bool {
-  i128(@excess) * other.denominator < i128(other.excess) * @denominator
+  i128(@excess) * other.denominator - i128(other.excess) * @denominator < 0
 }
 
 inline fn Line.in_ticks(self, fraction: Fraction) -> Ticks {
@@ -210,6 +212,14 @@ inline fn Line.in_ticks(self, fraction: Fraction) -> Ticks {
   scaled = i128(fraction.numerator) * @slope.denominator
   (whole, excess) = floor_divide_wide(scaled, fraction.denominator)
   Ticks { whole, excess, denominator: fraction.denominator }
+}
+
+// Every remainder is from 0 to 1, so a limit beyond those acts like the nearer of them, unless it's
+// an upper limit below 0. Moving it there keeps its ticks to an Int.
+inline fn Line.limit_in_ticks(self, limit: Fraction) -> Ticks {
+  scaled = full_product(limit.numerator.clamp(0, limit.denominator), @slope.denominator)
+  (whole, excess) = u64(high_word(scaled)).div_wide(low_word(scaled), u64(limit.denominator))
+  Ticks { whole: Int(whole), excess: Int(excess), denominator: limit.denominator }
 }
 
 // Returns the line in whole ticks, which has the same terms.
