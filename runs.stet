@@ -7,7 +7,7 @@
 import ./division { Small, is_narrow }
 import ./moments { Moments }
 import ./stairs { Stairs, max_count }
-import ./wide { Wide, full_product }
+import ./wide { Wide, full_product, high_word, low_word }
 
 pub type Count = Int where 1 <= it <= max_count
 
@@ -39,9 +39,17 @@ pub inline fn SmallRun.weighted_sum(self) -> i128? {
   middle_times_12 = 6 * (2 * @from + @count - 1)
   mean =
     full_product(middle_times_12, @first + @last) + full_product(2 * (@last - @first), @count + 1)
-  chord = mean * @count
+  chord = times(mean, @count)
   moments = Moments.of(@stairs)
   divide_multiple_of_24(chord + full_product(middle_times_12, moments.area) + moments.moment)
+}
+
+// A plain `*` would branch on whether n fits one word, which can't be predicted.
+inline fn times(n: i128, count: Count) -> i128 {
+  tested claim result == n * count
+
+  high = high_word(n) * count
+  (i128(high) << 64) + i128(low_word(n)) * count
 }
 
 // This is one too few for a negative n, so it can't overflow.
@@ -62,7 +70,9 @@ pub data LargeRun { from: Int, count: Count, first: i128, rise: i128, stairs: St
 pub inline fn LargeRun.sum(self) -> Wide { @sum_with(@stairs.area()) }
 
 inline fn LargeRun.sum_with(self, area: Int) -> Wide {
-  Wide.product(@first, @count).add(Wide.product(@rise, @count).add(Wide.of(area)).floor_div(2))
+  // Halving the rise first saves dividing a Wide.
+  rest = (Int(@rise & 1) * @count + area) >> 1
+  Wide.product(@first + (@rise >> 1), @count).add(Wide.of(rest))
 }
 
 pub inline fn LargeRun.weighted_sum(self) -> Wide {

@@ -56,7 +56,7 @@ pub inline fn Wide.add(self, other: Wide) -> Wide {
 }
 
 // Divides, and rounds down.
-pub fn Wide.floor_div(self, divisor: Int) -> Wide {
+pub inline fn Wide.floor_div(self, divisor: Int) -> Wide {
   require divisor > 0
   claim result.value() * divisor <= @value() < (result.value() + 1) * divisor
 
