@@ -8,8 +8,43 @@ pub type Wide { top: Int, upper: u64, lower: u64, bottom: u64 }
 
 pub Wide is Equal
 
+// A number is printed 19 digits at a time, which is as many as fit a word.
+const group_digits = 19
+const group_size: u64 = 10_000_000_000_000_000_000
+
 pub Wide is Shown {
-  fn text(self) -> Text { @to_big().decimal() }
+  fn text(self) -> Text {
+    // No Wide has more than four groups after its leading digits.
+    var words = @magnitude(), groups = [u64(0); 4], count = 0
+    while (words[1] | words[2] | words[3]) != 0 {
+      var left: u64 = 0
+      for i in reverse 0..4 {
+        if (left | words[i]) != 0 { (words[i], left) = left.div_wide(words[i], group_size) }
+      }
+
+      groups[count] = left
+      count += 1
+    }
+
+    var text = ""
+    text.reserve(group_digits * (count + 1) + 2)
+    if @top < 0 { text.push('-') }
+    text.add_u64(words[0])
+    for group in reverse groups[..count] { text.add_padded_u64(group, group_digits) }
+    text
+  }
+}
+
+// Returns the words of the absolute value, lowest first.
+fn Wide.magnitude(self) -> [u64; 4] {
+  sign = @top >> 63
+  var words = [@bottom, @lower, @upper, u64.wrap(@top)], carry = i128(-sign)
+  for edit word in words {
+    sum = carry + (word ^ u64.wrap(sign))
+    (word, carry) = (low_word(sum), sum >> 64)
+  }
+
+  words
 }
 
 pub spec fn Wide.value(self) -> Int {

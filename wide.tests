@@ -20,6 +20,7 @@ fn check_product(a: i128, b: i128) {
   product = Wide.product(a, b)
   expected = Integer.from_i128(a).mul(Integer.from_i128(b))
   expect product.to_big() == expected
+  expect product.text() == expected.decimal()
   expect product.to_i128() == expected.to_i128()
   expect product.to_int() == expected.to_int()
 }
@@ -60,3 +61,23 @@ expect "{Wide.of(0)} {Wide.of(-42)}" == "0 -42"
 
 expect "{Wide.product(1 << 100, -(1 << 100))}"
   == "-1606938044258990275541962092341162602522202993782792835301376"
+
+test "printing agrees with big integers around each power of ten" {
+  for sign in [1, -1] {
+    var power = Wide.of(sign)
+    for _ in 0..76 {
+      power = power.mul(10)
+      for nudge in -1..=1 {
+        n = power.add(Wide.of(nudge))
+        expect n.text() == n.to_big().decimal()
+      }
+    }
+  }
+}
+
+test "the lowest and the highest Wide can be printed" {
+  ones = u64.max_value()
+  lowest = Wide { top: Int.min_value(), upper: 0, lower: 0, bottom: 0 }
+  highest = Wide { top: Int.max_value(), upper: ones, lower: ones, bottom: ones }
+  for n in [lowest, highest] { expect n.text() == n.to_big().decimal() }
+}

@@ -23,7 +23,7 @@ fn random_case(edit rng: Rng, denominator_bits: Int, count_bits: Int) -> Case {
 
 fn main() {
   var rng = random.new(1)
-  for (denominator_bits, count_bits) in [(10, 32), (32, 32), (62, 59), (62, 62)] {
+  for (denominator_bits, count_bits) in [(4, 2), (62, 2), (10, 32), (32, 32), (62, 59), (62, 62)] {
     // With fewer cases, the processor would learn their branches.
     var cases = List<Case>()
     for _ in 0..10_000 {
@@ -31,6 +31,7 @@ fn main() {
     }
 
     inputs = timing.inputs(cases)
+    sums = timing.inputs(cases.map(case => case.line.weighted_sum(0, case.count)))
     report = timing.run((edit bench) => {
       bench.time("sum", inputs, case => case.line.sum(0, case.count))
       bench.time("weighted_sum", inputs, case => case.line.weighted_sum(0, case.count))
@@ -39,6 +40,8 @@ fn main() {
       bench.time("first_remainder_between", inputs, case => {
         case.line.first_remainder_between(0, case.count, case.low, case.high)
       })
+
+      bench.time("text", sums, sum => sum.text())
     })
 
     Console.print("Denominators up to 2^{denominator_bits}, and up to 2^{count_bits} terms")
