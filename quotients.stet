@@ -50,7 +50,7 @@ fn Quotients.large_sum(self, from: Int, to: Int) -> Wide {
 fn Quotients.large_weighted_sum(self, from: Int, to: Int) -> Wide {
   var total = Wide.of(0), at = from
   while at < to {
-    decreases pieces(at, to, 1 << 58)  // No run has more than 64.
+    decreases pieces(at, to, 1 << 59)  // No run has more than 32.
 
     run = @large_run(at, to, max_weighted_count(@divisor))
     total = total.add(run.weighted_sum())

@@ -11,12 +11,12 @@ import ./wide { Wide, full_product, high_word, low_word }
 
 pub type Count = Int where 1 <= it <= max_count
 
-// Weights need more room than areas do. As the widths shrink by Euclid's remainders, the weights
-// per column and per row grow by its convergents. So each times its width stays within a few times
-// the first width, and their sums under 32 times. But no convergent is more than the divisor, so a
-// narrow one adds next to nothing.
+// Weights need more room than areas do. Turns only go on while a whole tread lies inside the run,
+// so each moves a weight by at most a few times the first width. Treads grow as Euclid's
+// convergents do, so the moves add up to less than 16 times that width. But no convergent is more
+// than the divisor, so with a narrow one they add next to nothing.
 pub inline fn max_weighted_count(divisor: Int) -> Count {
-  if is_narrow(divisor) { max_count } else { 1 << 58 }
+  if is_narrow(divisor) { max_count } else { 1 << 59 }
 }
 
 // Nearly every run is small, and needs no more than 128 bits.
