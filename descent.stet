@@ -16,7 +16,7 @@ pub data Low { at: Int, value: Int }
 
 // Returns the first place that has the lowest value.
 pub inline fn Cycle.lowest(self) -> Low {
-  tested claim 0 <= result.at <= @last
+  claim 0 <= result.at <= @last
 
   (walk, low) = @descend(0, may_stay: true)
   at = @last - walk.room
@@ -30,7 +30,7 @@ pub inline fn Cycle.lowest(self) -> Low {
 // Returns the first place whose value is at most `target`.
 pub inline fn Cycle.first_at_most(self, target: Int) -> Int? {
   require target >= 0
-  tested claim if result is some(at) { 0 <= at <= @last }
+  claim if result is some(at) { 0 <= at <= @last }
 
   if @start <= target { return 0 }
   (walk, low) = @descend(target, may_stay: false)
@@ -61,6 +61,8 @@ inline fn Cycle.descend(self, target: Int, may_stay: Bool) -> (Walk, Low) {
   while walk.step > 0 and not is_narrow(walk.divisor) {
     // There's at most one turn for each binary digit of the step.
     invariant turns + bits(walk.step) <= bits(@step)
+    invariant walk.is_valid() and walk.room <= @last
+    invariant walk.value > target or walk.value == @start
 
     low = walk.next_low(may_stay, narrowly: false)
     if low.value <= target or low.at > walk.room { return (walk, low) }
@@ -70,7 +72,8 @@ inline fn Cycle.descend(self, target: Int, may_stay: Bool) -> (Walk, Low) {
 
   while walk.step > 0 {
     invariant turns + bits(walk.step) <= bits(@step)
-    invariant 0 <= walk.step < walk.divisor and 0 <= walk.value < walk.divisor
+    invariant walk.is_valid() and walk.room <= @last
+    invariant walk.value > target or walk.value == @start
     invariant walk.step == 0 or is_narrow(walk.divisor)
 
     low = walk.next_low(may_stay, narrowly: true)
@@ -86,6 +89,10 @@ inline fn Cycle.descend(self, target: Int, may_stay: Bool) -> (Walk, Low) {
 // those, and by `wrap` more if it wraps around. `stride * divisor + wrap * step` is always the
 // first divisor, which is why no distance overflows.
 data Walk { room: Int, value: Int, step: Int, divisor: Int, rises: Flip, stride: Int, wrap: Int }
+
+spec fn Walk.is_valid(self) -> Bool {
+  @room >= 0 and 0 <= @value < @divisor and 0 <= 2 * @step <= @divisor and @stride > max(0, -@wrap)
+}
 
 // Returns the next low, with its place counted from here. A walk that's at a low already has to
 // stay there if that might be the answer. Otherwise it's faster not to check.

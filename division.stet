@@ -44,7 +44,7 @@ pub data Nearest { quotient: Int, miss: Int, is_short: Flip }
 pub inline fn divide_nearest(n: Int, divisor: Int, narrowly: Bool) -> Nearest {
   require n >= 0, divisor > 0
   require not narrowly or (is_narrow(n) and is_narrow(divisor))
-  tested claim 0 <= 2 * result.miss <= divisor
+  claim 0 <= 2 * result.miss <= divisor
 
   (quotient, spare) = divide(n, divisor, narrowly)
   lack = divisor - spare
@@ -56,7 +56,7 @@ pub inline fn divide_nearest(n: Int, divisor: Int, narrowly: Bool) -> Nearest {
 pub inline fn floor_divide(n: Int, divisor: Int) -> (Int, Int) {
   require divisor > 0
   claim 0 <= result.1 < divisor
-  tested claim result.0 * divisor + result.1 == n
+  claim result.0 * divisor + result.1 == n
 
   // Flipping the bits of a negative n gives `-1 - n`, whose quotient is n's with its bits flipped.
   sign = n >> 63
@@ -68,14 +68,21 @@ pub inline fn floor_divide(n: Int, divisor: Int) -> (Int, Int) {
 pub inline fn floor_divide_wide(n: i128, divisor: Int) -> (i128, Int) {
   require divisor > 0
   claim 0 <= result.1 < divisor
-  tested claim result.0 * divisor + result.1 == n
+  claim result.0 * divisor + result.1 == n
 
   sign = high_word(n) >> 63
   var high = 0, carried = high_word(n) ^ sign
   if carried >= divisor { (high, carried) = (carried / divisor, carried % divisor) }
-  (low, remainder) = u64(carried).div_wide(low_word(n) ^ u64.wrap(sign), u64(divisor))
-  quotient = (i128(high ^ sign) << 64) + (low ^ u64.wrap(sign))
+  (low, remainder) =
+    u64(carried).div_wide(invert_if_negative(low_word(n), high_word(n)), u64(divisor))
+  quotient = (i128(high ^ sign) << 64) + invert_if_negative(low, high_word(n))
   (quotient, Flip.if_negative(sign).mirror(Int(remainder), divisor))
+}
+
+inline fn invert_if_negative(word: u64, n: Int) -> u64 {
+  claim result == if n < 0 { u64.max_value() - word } else { word } by bits
+
+  word ^ u64.wrap(n >> 63)
 }
 
 // Four of these can be added up in an Int.
@@ -85,12 +92,12 @@ pub type Small = Int where -(1 << 61) <= it < 1 << 61
 pub inline fn floor_divide_small(n: i128, divisor: Int) -> (Small, Int)? {
   require divisor > 0
   claim if result is some((_, remainder)) { 0 <= remainder < divisor }
-  tested claim if result is some((quotient, remainder)) { quotient * divisor + remainder == n }
+  claim if result is some((quotient, remainder)) { quotient * divisor + remainder == n }
 
   sign = high_word(n) >> 63
   high = u64.wrap(high_word(n) ^ sign)
   if high >= u64(divisor) { return none }
-  (size, left) = high.div_wide(low_word(n) ^ u64.wrap(sign), u64(divisor))
+  (size, left) = high.div_wide(invert_if_negative(low_word(n), high_word(n)), u64(divisor))
   if size >= 1 << 61 { return none }
   (
     if sign < 0 { -1 - Int(size) } else { Int(size) },
@@ -107,10 +114,20 @@ pub inline fn gcd(a: Int, b: Int) -> Int {
   small = u64(min(a, b))
   rest = small - u64(max(a, b)) % small  // Unlike the remainder, this is never 0.
   twos = (small | rest).trailing_zeros()
-  var x = small >> small.trailing_zeros(), y = rest >> rest.trailing_zeros()
+  var x = odd_part(small), y = odd_part(rest)
   while x != y {
-    (x, y) = (min(x, y), (max(x, y) - min(x, y)) >> (x ^ y).trailing_zeros())
+    invariant x > 0 and y > 0
+    decreases x + y
+
+    (x, y) = (min(x, y), odd_part(max(x, y) - min(x, y)))
   }
 
   Int(x << twos)
+}
+
+inline fn odd_part(n: u64) -> u64 {
+  require n > 0
+  claim 0 < result <= n by bits
+
+  n >> n.trailing_zeros()
 }

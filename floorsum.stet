@@ -77,7 +77,7 @@ spec fn Line.has_remainder_between(self, x: Int, low: Fraction, high: Fraction) 
 
 // Returns `slope * x + offset`, rounded down.
 pub fn Line.term(self, x: Int) -> i128 {
-  tested claim result == @exact_term(x)
+  claim result == @exact_term(x)
 
   proof split_value(self, x, @in_ticks(@offset).whole, @in_ticks(@offset).excess)
   @quotients().divide_at(x).0
@@ -206,7 +206,7 @@ inline fn Ticks.has_smaller_part(self, other: Ticks) -> Bool {
 
 inline fn Line.in_ticks(self, fraction: Fraction) -> Ticks {
   claim 0 <= result.excess < fraction.denominator
-  tested claim result.whole * fraction.denominator + result.excess
+  claim result.whole * fraction.denominator + result.excess
     == fraction.numerator * @slope.denominator
 
   scaled = i128(fraction.numerator) * @slope.denominator

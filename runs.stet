@@ -46,7 +46,7 @@ pub inline fn SmallRun.weighted_sum(self) -> i128? {
 
 // A plain `*` would branch on whether n fits one word, which can't be predicted.
 inline fn times(n: i128, count: Count) -> i128 {
-  tested claim result == n * count
+  claim result == n * count
 
   high = high_word(n) * count
   (i128(high) << 64) + i128(low_word(n)) * count
@@ -60,7 +60,7 @@ inline fn magnitude(n: Int) -> Int { max(n, -1 - n) }
 const third: i128 = -0x5555_5555_5555_5555_5555_5555_5555_5555
 
 inline fn divide_multiple_of_24(n: i128) -> i128 {
-  tested claim if n % 24 == 0 { result == n / 24 }
+  claim if n % 24 == 0 { result == n / 24 }
 
   (n >> 3) *% third
 }

@@ -66,11 +66,14 @@ pub data Sliver { height: Int, tread: Int, stretch: Int, shift: Int, area: Int, 
 
 // Returns the stairs that are left for `last_turn`.
 pub inline fn Stairs.turn_until_even(self, visit: fn(Sliver)) -> Stairs {
+  require @is_reduced()
+
   var stairs = self
   spec var turns = 0
   while not is_narrow(stairs.divisor) {
     // There's at most one turn for each binary digit of the step.
     invariant turns + bits(stairs.step) <= bits(@step)
+    invariant stairs.is_reduced()
 
     if stairs.is_even() { return stairs }
     spec turns += 1
@@ -88,7 +91,7 @@ pub inline fn Stairs.turn_until_even(self, visit: fn(Sliver)) -> Stairs {
   stairs
 }
 
-spec fn Stairs.is_reduced(self) -> Bool {
+inline fn Stairs.is_reduced(self) -> Bool {
   0 <= @step < @divisor and 0 <= @start < @divisor and 0 <= @end < @divisor
 }
 
@@ -96,7 +99,7 @@ spec fn Stairs.is_reduced(self) -> Bool {
 inline fn Stairs.is_even(self) -> Bool { @step <= 1 or @height <= 1 }
 
 inline fn Stairs.turn(edit self, narrowly: Bool) -> Sliver {
-  tested claim 0 <= 2 * @step <= old @step
+  claim 0 <= 2 * @step <= old @step
 
   // If the tread is rounded down, the stairs that are left run the other way.
   Nearest { quotient: tread, miss: step, is_short: flip } =
