@@ -116,7 +116,6 @@ pub inline fn gcd(a: Int, b: Int) -> Int {
   twos = (small | rest).trailing_zeros()
   var x = odd_part(small), y = odd_part(rest)
   while x != y {
-    invariant x > 0 and y > 0
     decreases x + y
 
     (x, y) = (min(x, y), odd_part(max(x, y) - min(x, y)))

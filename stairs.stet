@@ -73,7 +73,7 @@ pub inline fn Stairs.turn_until_even(self, visit: fn(Sliver)) -> Stairs {
   while not is_narrow(stairs.divisor) {
     // There's at most one turn for each binary digit of the step.
     invariant turns + bits(stairs.step) <= bits(@step)
-    invariant stairs.is_reduced()
+    invariant stairs.is_reduced()  // The next loop starts from this.
 
     if stairs.is_even() { return stairs }
     spec turns += 1
@@ -81,7 +81,10 @@ pub inline fn Stairs.turn_until_even(self, visit: fn(Sliver)) -> Stairs {
   }
 
   while not stairs.is_even() {
+    // The same bound covers both loops together.
     invariant turns + bits(stairs.step) <= bits(@step)
+
+    // This takes the guards off the narrow divisions.
     invariant stairs.is_reduced() and is_narrow(stairs.divisor)
 
     spec turns += 1
