@@ -39,24 +39,28 @@ Each is a method of a `Line`. A *run* is the integers x in `from..to`, so it lea
 - **For `(a x + b) mod m`,** use the slope `Fraction(a, m)` and the offset `Fraction(b, m)`, and give the limits over `m` too. A remainder's `numerator` is then the usual remainder, since its denominator is always the least common multiple of the line's two.
 
 ## Speed
-These are mean times for a call on random lines, from bench/main.stet on one core of a Xeon server. A plain loop there takes about 6 seconds for two billion terms.
+These are typical times for a call on random lines, from bench/main.stet on one core of a Xeon server. A plain loop there takes about 6 seconds for two billion terms.
 
 | Denominators up to | Terms up to | Sum or count | Weighted sum | Either search |
 |-|-|-|-|-|
-| 2^10 | 2^32 | 100 ns | 150 ns | 70 ns |
-| 2^32 | 2^32 | 230 ns | 300 ns | 180 ns |
-| 2^62 | 2^59 | 400 ns | 470 ns | 360 ns |
+| 2^4 | 4 | 25 ns | 35 ns | 30 ns |
+| 2^10 | 2^32 | 50 ns | 70 ns | 50 ns |
+| 2^32 | 2^32 | 110 ns | 160 ns | 110 ns |
+| 2^62 | 2^59 | 220 ns | 350 ns | 210 ns |
 
-A sum or a count of more than 2^59 terms is worked out in pieces of that size, so the longest run takes 32 times as long. Searches aren't split.
+bench/batch.stet asks a million mixed billing and scheduling lines for both sums, both counts and both searches, and takes about 440 ns a line.
+
+A sum or a count of more than 2^60 terms is worked out in pieces of that size, so the longest run takes 16 times as long. A weighted sum's pieces are half that size if the slope's denominator is 2^32 or more. Searches aren't split.
 
 ## What's proved
 - `term` is the line's exact value, rounded down.
 - Every sum, count and search ends, and none allocates.
-- For each binary digit of the slope's denominator, Euclid's loop makes at most one pass in each piece of a sum or a count, and two in a search. `remainder` and `smallest_remainder` also call the standard `gcd` once, which that bound leaves out.
+- Euclid's algorithm swaps the axes at most once for each binary digit of the slope's denominator, and then takes one closing step. That's in a search, or in each piece of a sum or a count. `remainder` and `smallest_remainder` may also work out a greatest common divisor, which is proved to end but is left out of that bound.
 - An x that a search returns is inside the run, and `smallest_remainder` is none only for an empty run.
 - Adding, multiplying and dividing `Wide`s is exact, and so are `to_int` and `to_i128`.
 
 ## What's only tested
 - That remainders, sums and counts are right, that the smallest remainder is the smallest, and that a first match is a match, is the earliest and is never missed. Short runs are compared with plain loops in big integers, and so is one of two billion terms in machine integers. Runs of up to 2^64 - 1 terms are checked by a separate, textbook algorithm.
-- That no input overflows. The arithmetic is also checked at run time, so a mistake there would panic, and not return a number that had wrapped around.
+- That a remainder's denominator is the least common multiple of the line's two.
+- That no input overflows. test/headroom.stet tries the runs that come closest. The arithmetic is also checked at run time, so a mistake there would panic, and not return a number that had wrapped around.
 - Printing a `Wide`, and `to_big`.
