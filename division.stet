@@ -1,6 +1,8 @@
 // Divisions that take one machine division in the usual case, and have no branch on a sign. Signs
 // can't be predicted here, and a wrong guess costs more than the division does.
 
+part proofs/gcd
+
 import ./wide { high_word, low_word }
 
 // A choice between two directions. It's kept as a mask, which is all ones if it's set.
@@ -109,24 +111,38 @@ pub inline fn floor_divide_small(n: i128, divisor: Int) -> (Small, Int)? {
 // from there subtracting and halving is faster.
 pub inline fn gcd(a: Int, b: Int) -> Int {
   require a > 0, b > 0
-  tested claim result == a.gcd(b)
+  claim result == a.gcd(b)
+  claim never panics
 
   small = u64(min(a, b))
   rest = small - u64(max(a, b)) % small  // Unlike the remainder, this is never 0.
   twos = (small | rest).trailing_zeros()
   var x = odd_part(small), y = odd_part(rest)
+  proof {
+    plain_gcd_is_standard(a, b)
+    gcd_after_division(max(a, b), min(a, b))
+    shared_twos(small, rest)
+    gcd_without_twos(x, small.trailing_zeros(), y, rest.trailing_zeros())
+  }
+
   while x != y {
+    invariant x % 2 == 1 and y % 2 == 1
+    invariant plain_gcd(x, y) * (1 << twos) == plain_gcd(a, b)
     decreases x + y
 
+    spec gap = u64(max(x, y) - min(x, y))
+    proof gcd_without_twos(min(x, y), 0, odd_part(gap), gap.trailing_zeros())
     (x, y) = (min(x, y), odd_part(max(x, y) - min(x, y)))
   }
 
+  prove x << twos == plain_gcd(a, b)
   Int(x << twos)
 }
 
 inline fn odd_part(n: u64) -> u64 {
   require n > 0
   claim 0 < result <= n by bits
+  claim result % 2 == 1 and result << n.trailing_zeros() == n by bits
 
   n >> n.trailing_zeros()
 }
