@@ -1,6 +1,8 @@
 // Signed integers of 256 bits. That's room for any sum that this package returns, and unlike a
 // big.Integer they don't allocate.
 
+part proofs/printing
+
 import big
 
 // The number is in two's complement, so only the top word has a sign.
@@ -14,29 +16,62 @@ const group_size: u64 = 10_000_000_000_000_000_000
 
 pub Wide is Shown {
   fn text(self) -> Text {
+    claim result == signed_decimal(@value())
+    claim never panics
+    claim terminates
+
     // No Wide has more than four groups after its leading digits.
     var words = @magnitude(), groups = [u64(0); 4], count = 0
+    spec size = words_value(words)
     while (words[1] | words[2] | words[3]) != 0 {
-      var left: u64 = 0
-      for i in reverse 0..4 {
-        if (left | words[i]) != 0 { (words[i], left) = left.div_wide(words[i], group_size) }
-      }
+      invariant 0 <= count <= 4 and words_value(words) <= room_after(count)
+      invariant decimal(words_value(words)) + group_texts(groups[..count]) == decimal(size)
+      decreases 4 - count
 
+      spec done = groups[..count]
+      left = divide_by_group(edit words)
       groups[count] = left
       count += 1
+      proof split_group(words_value(words), left)
+      prove groups[..count] == done + [left]
     }
 
     var text = ""
     text.reserve(group_digits * (count + 1) + 2)
     if @top < 0 { text.push('-') }
     text.add_u64(words[0])
-    for group in reverse groups[..count] { text.add_padded_u64(group, group_digits) }
+    spec leading = text
+    for at, group in reverse groups[..count] {
+      invariant text + group_texts(groups[..at]) == leading + group_texts(groups[..count])
+      invariant text.size <= 22 + 21 * (count - at)
+
+      text.add_padded_u64(group, group_digits)
+    }
+
     text
   }
 }
 
+// Returns the remainder.
+inline fn divide_by_group(edit words: [u64; 4]) -> u64 {
+  claim result < group_size
+  claim words_value(words) * group_size + result == words_value(old words)
+
+  var left: u64 = 0
+  for i in reverse 0..4 {
+    invariant left < group_size and every k in 0..i { words[k] == (old words)[k] }
+    invariant value_from(words, i) * group_size + left == value_from(old words, i)
+
+    if (left | words[i]) != 0 { (words[i], left) = left.div_wide(words[i], group_size) }
+  }
+
+  left
+}
+
 // Returns the words of the absolute value, lowest first.
 fn Wide.magnitude(self) -> [u64; 4] {
+  claim words_value(result) == max(@value(), -@value())
+
   sign = @top >> 63
   var words = [@bottom, @lower, @upper, u64.wrap(@top)], carry = i128(-sign)
   for edit word in words {
@@ -140,6 +175,8 @@ pub fn Wide.to_int(self) -> Int? {
 }
 
 pub fn Wide.to_big(self) -> big.Integer {
+  claim result.value() == @value()
+
   rest = big.Nat.from_limbs([@bottom, @lower, @upper]).to_integer()
   big.Integer.from_int(@top).shl(192).add(rest)
 }
