@@ -6,18 +6,43 @@ part proofs/gcd
 import ./wide { high_word, low_word }
 
 // A choice between two directions. It's kept as a mask, which is all ones if it's set.
-pub type Flip { mask: Int }
+pub type Flip { pub readonly mask: Int }
+  claim @mask == 0 or @mask == -1
 
 pub inline fn Flip.off() -> Flip { Flip { mask: 0 } }
-pub inline fn Flip.if_negative(n: Int) -> Flip { Flip { mask: n >> 63 } }
-pub inline fn Flip.then(self, other: Flip) -> Flip { Flip { mask: @mask ^ other.mask } }
+
+pub inline fn Flip.if_negative(n: Int) -> Flip {
+  claim result.is_set() == (n < 0)
+
+  Flip { mask: n >> 63 }
+}
+
+pub inline fn Flip.then(self, other: Flip) -> Flip {
+  claim result.is_set() == (@is_set() != other.is_set())
+
+  Flip { mask: @mask ^ other.mask }
+}
+
 pub inline fn Flip.is_set(self) -> Bool { @mask < 0 }
 
+// This is `negate` for proofs, whose numbers have no limit.
+pub spec fn Flip.signed(self, n: Int) -> Int {
+  if @is_set() { -n } else { n }
+}
+
 // Returns -n if it's set, and otherwise n.
-pub inline fn Flip.negate(self, n: Int) -> Int { (n ^ @mask) - @mask }
+pub inline fn Flip.negate(self, n: Int) -> Int {
+  claim result == @signed(n)
+
+  (n ^ @mask) - @mask
+}
 
 // Returns n if it's set, and otherwise 0.
-pub inline fn Flip.keep(self, n: Int) -> Int { n & @mask }
+pub inline fn Flip.keep(self, n: Int) -> Int {
+  claim result == if @is_set() { n } else { 0 }
+
+  n & @mask
+}
 
 // If it's set, this counts a remainder down from the top. That turns n's into that of `-1 - n`.
 pub inline fn Flip.mirror(self, remainder: Int, divisor: Int) -> Int {
@@ -31,6 +56,9 @@ pub inline fn is_narrow(n: Int) -> Bool { n < 1 << 32 }
 // Returns the quotient and the remainder of a number that isn't negative. To divide `narrowly`,
 // both numbers have to be narrow.
 pub inline fn divide(n: Int, divisor: Int, narrowly: Bool = false) -> (Int, Int) {
+  claim result.0 >= 0 and 0 <= result.1 < divisor
+  claim result.0 * divisor + result.1 == n
+
   if narrowly {
     return (Int(u32(n) / u32(divisor)), Int(u32(n) % u32(divisor)))
   }
@@ -47,6 +75,8 @@ pub inline fn divide_nearest(n: Int, divisor: Int, narrowly: Bool) -> Nearest {
   require n >= 0, divisor > 0
   require not narrowly or (is_narrow(n) and is_narrow(divisor))
   claim 0 <= 2 * result.miss <= divisor
+  claim result.quotient * divisor == n + result.is_short.signed(result.miss)
+  claim result.miss > 0 or result.is_short.is_set()
 
   (quotient, spare) = divide(n, divisor, narrowly)
   lack = divisor - spare
@@ -75,9 +105,15 @@ pub inline fn floor_divide_wide(n: i128, divisor: Int) -> (i128, Int) {
   sign = high_word(n) >> 63
   var high = 0, carried = high_word(n) ^ sign
   if carried >= divisor { (high, carried) = (carried / divisor, carried % divisor) }
+  prove high * divisor + carried == if n < 0 { -1 - high_word(n) } else { high_word(n) }
   (low, remainder) =
     u64(carried).div_wide(invert_if_negative(low_word(n), high_word(n)), u64(divisor))
   quotient = (i128(high ^ sign) << 64) + invert_if_negative(low, high_word(n))
+
+  // As above, the bits are flipped before the division and after it.
+  spec size = (high << 64) + low
+  prove size * divisor + remainder == if n < 0 { -1 - n } else { n }
+  prove quotient == if n < 0 { -1 - size } else { size }
   (quotient, Flip.if_negative(sign).mirror(Int(remainder), divisor))
 }
 
