@@ -182,3 +182,8 @@ inline fn odd_part(n: u64) -> u64 {
 
   n >> n.trailing_zeros()
 }
+
+pub proof fn quotient_is_unique(n: Int, divisor: Int, quotient: Int, remainder: Int) {
+  require n == quotient * divisor + remainder, 0 <= remainder < divisor
+  claim n.floor_div(divisor) == quotient and n.floor_mod(divisor) == remainder
+}

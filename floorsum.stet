@@ -6,7 +6,9 @@
 
 pub module
 
-import ./division { divide, floor_divide_wide, gcd }
+part proofs/ticks
+
+import ./division { divide, floor_divide_wide, gcd, quotient_is_unique }
 import ./quotients { Quotients }
 import ./wide { full_product, high_word, low_word }
 
@@ -27,7 +29,11 @@ pub data Line { slope: Fraction, offset: Fraction = Fraction(0) }
 pub data Remainder { numerator: i128, denominator: i128 }
 
 pub Remainder is Shown {
-  fn text(self) -> Text { "{@numerator}/{@denominator}" }
+  fn text(self) -> Text {
+    claim result == signed_decimal(@numerator) + "/" + signed_decimal(@denominator)
+
+    "{@numerator}/{@denominator}"
+  }
 }
 
 pub data Smallest { at: Int, remainder: Remainder }
@@ -46,6 +52,12 @@ pub spec fn Line.exact_term(self, x: Int) -> Int {
 // The remainder at x is this over `exact_denominator()`.
 pub spec fn Line.exact_remainder(self, x: Int) -> Int {
   @exact_numerator(x).floor_mod(@exact_denominator())
+}
+
+// It's the exact remainder at x, over the least common multiple of the line's two denominators.
+pub spec fn Line.is_remainder_at(self, x: Int, remainder: Remainder) -> Bool {
+  remainder.numerator * @exact_denominator() == @exact_remainder(x) * remainder.denominator
+    and remainder.denominator * @slope.denominator.gcd(@offset.denominator) == @exact_denominator()
 }
 
 spec fn Line.exact_sum(self, from: Int, to: Int) -> Int {
@@ -78,21 +90,31 @@ spec fn Line.has_remainder_between(self, x: Int, low: Fraction, high: Fraction) 
 // Returns `slope * x + offset`, rounded down.
 pub fn Line.term(self, x: Int) -> i128 {
   claim result == @exact_term(x)
+  claim never panics
 
-  proof split_value(self, x, @in_ticks(@offset).whole, @in_ticks(@offset).excess)
+  proof split_value(self, x)
   @quotients().divide_at(x).0
 }
 
 // Returns what rounding down takes off the line's value at x.
 pub fn Line.remainder(self, x: Int) -> Remainder {
-  tested claim 0 <= result.numerator < result.denominator
-  tested claim result.numerator * @exact_denominator() == @exact_remainder(x) * result.denominator
+  claim @is_remainder_at(x, result)
+  claim 0 <= result.numerator < result.denominator
+  claim never panics
+  claim terminates
 
+  proof split_value(self, x)
   @remainder_of(@quotients().divide_at(x).1)
 }
 
 // Returns the remainder that has this many whole ticks.
 inline fn Line.remainder_of(self, ticks: Int) -> Remainder {
+  proved require 0 <= ticks < @slope.denominator
+  claim 0 <= result.numerator < result.denominator
+  claim result.denominator * @slope.denominator.gcd(@offset.denominator) == @exact_denominator()
+  claim result.numerator * @exact_denominator()
+    == (ticks * @offset.denominator + @excess()) * result.denominator
+
   if @slope.denominator == @offset.denominator {
     return Remainder { numerator: ticks, denominator: @slope.denominator }
   }
@@ -101,6 +123,9 @@ inline fn Line.remainder_of(self, ticks: Int) -> Remainder {
   common = gcd(@slope.denominator, @offset.denominator)
   (per_tick, _) = divide(@offset.denominator, common)
   (part, _) = divide(@in_ticks(@offset).excess, common)
+  proof factor_divides_excess(self, common)
+  prove per_tick * common == @offset.denominator and part * common == @excess()
+  proof scale_remainder(self, ticks, common, per_tick, part)
   Remainder {
     numerator: full_product(ticks, per_tick) + part,
     denominator: full_product(@slope.denominator, per_tick),
@@ -142,9 +167,7 @@ pub fn Line.count_under(self, from: Int, to: Int, bottom: Int) -> Wide {
 
   // With part of a tick left over, the line meets no grid point. Otherwise, lowering it by a tick
   // loses just those that it meets.
-  var lowered = @quotients()
-  lowered.shift -= Int(@in_ticks(@offset).excess == 0)
-  lowered.count(from, to, bottom)
+  @quotients(lower_by: Int(@in_ticks(@offset).excess == 0)).count(from, to, bottom)
 }
 
 // Returns the smallest remainder in a run, and the first x that has it. Returns none if the run is
@@ -152,15 +175,18 @@ pub fn Line.count_under(self, from: Int, to: Int, bottom: Int) -> Wide {
 pub fn Line.smallest_remainder(self, from: Int, to: Int) -> Smallest? {
   claim (result is none) == (from >= to)
   claim if result is some(smallest) { from <= smallest.at < to }
-  tested claim if to - from <= 50 and result is some(smallest) {
+  claim if result is some(smallest) { @is_remainder_at(smallest.at, smallest.remainder) }
+  claim if result is some(smallest) {
     (every x in from..smallest.at { @exact_remainder(x) > @exact_remainder(smallest.at) })
       and (every x in from..to { @exact_remainder(x) >= @exact_remainder(smallest.at) })
   }
 
+  claim never panics
   claim terminates
   claim never allocates
 
   low = try @quotients().smallest_remainder(from, to)
+  proof smallest_in_ticks(self, @quotients(), from, to, low.at)
   Smallest { at: low.at, remainder: @remainder_of(low.value) }
 }
 
@@ -174,11 +200,9 @@ pub fn Line.first_remainder_between(
   high: Fraction,
 ) -> Int? {
   claim if result is some(x) { from <= x < to }
-  tested claim if result is some(x) { @has_remainder_between(x, low, high) }
-  tested claim if (result else to) - from <= 50 {
-    every x in from..(result else to) { not @has_remainder_between(x, low, high) }
-  }
-
+  claim if result is some(x) { @has_remainder_between(x, low, high) }
+  claim every x in from..(result else to) { not @has_remainder_between(x, low, high) }
+  claim never panics
   claim terminates
   claim never allocates
 
@@ -189,6 +213,12 @@ pub fn Line.first_remainder_between(
   (offset, lower, upper) = (@in_ticks(@offset), @limit_in_ticks(low), @limit_in_ticks(high))
   fewest = Int(lower.whole) + Int(offset.has_smaller_part(lower))
   most = min(Int(upper.whole) - Int(upper.has_smaller_part(offset)), @slope.denominator - 1)
+  prove every x in from..to {
+    @has_remainder_between(x, low, high) == (fewest <= @quotients().remainder(x) <= most)
+  } by {
+    limits_in_ticks(self, x, low, high, lower, upper)
+  }
+
   if fewest > most { return none }
   @quotients().find_remainder(from, to, fewest, most)
 }
@@ -205,7 +235,7 @@ inline fn Ticks.has_smaller_part(self, other: Ticks) -> Bool {
 }
 
 inline fn Line.in_ticks(self, fraction: Fraction) -> Ticks {
-  claim 0 <= result.excess < fraction.denominator
+  claim result.denominator == fraction.denominator and 0 <= result.excess < fraction.denominator
   claim result.whole * fraction.denominator + result.excess
     == fraction.numerator * @slope.denominator
 
@@ -217,29 +247,17 @@ inline fn Line.in_ticks(self, fraction: Fraction) -> Ticks {
 // Every remainder is from 0 to 1, so a limit beyond those acts like the nearer of them, unless it's
 // an upper limit below 0. Moving it there keeps its ticks to an Int.
 inline fn Line.limit_in_ticks(self, limit: Fraction) -> Ticks {
+  claim @has_limit(limit, result)
+
   scaled = full_product(limit.numerator.clamp(0, limit.denominator), @slope.denominator)
   (whole, excess) = u64(high_word(scaled)).div_wide(low_word(scaled), u64(limit.denominator))
   Ticks { whole: Int(whole), excess: Int(excess), denominator: limit.denominator }
 }
 
-// Returns the line in whole ticks, which has the same terms.
-inline fn Line.quotients(self) -> Quotients {
-  Quotients { rate: @slope.numerator, shift: @in_ticks(@offset).whole, divisor: @slope.denominator }
-}
+// Returns the line in whole ticks, which has the same terms unless it's lowered.
+inline fn Line.quotients(self, lower_by: Int = 0) -> Quotients {
+  proved require 0 <= lower_by <= 1
+  claim @has_quotients(result, lower_by)
 
-// Dropping the part of a tick that's left over from the offset doesn't change a term.
-proof fn split_value(line: Line, x: Int, whole: Int, excess: Int) {
-  require 0 <= excess < line.offset.denominator
-  require whole * line.offset.denominator + excess == line.offset.numerator * line.slope.denominator
-  claim line.exact_term(x) == (line.slope.numerator * x + whole).floor_div(line.slope.denominator)
-
-  (b, d) = (line.slope.denominator, line.offset.denominator)
-  ticks = line.slope.numerator * x + whole
-  left = ticks.floor_mod(b) * d + excess
-  quotient_is_unique(line.exact_numerator(x), b * d, ticks.floor_div(b), left)
-}
-
-proof fn quotient_is_unique(n: Int, divisor: Int, quotient: Int, remainder: Int) {
-  require n == quotient * divisor + remainder, 0 <= remainder < divisor
-  claim n.floor_div(divisor) == quotient
+  Quotients(@slope.numerator, @in_ticks(@offset).whole - lower_by, @slope.denominator)
 }

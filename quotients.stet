@@ -1,20 +1,36 @@
 // Sums and searches over a run of quotients of any size and sign. This reduces each to numbers that
 // are less than the divisor, which is what Euclid's algorithm works on.
 
+part proofs/quotients
+
 import ./descent { Cycle, Low }
-import ./division { Small, floor_divide, floor_divide_small, floor_divide_wide }
+import ./division { Small, floor_divide, floor_divide_small, floor_divide_wide, quotient_is_unique }
 import ./runs { Count, LargeRun, SmallRun, max_weighted_count }
 import ./stairs { Stairs, max_count }
 import ./wide { Wide }
 
-// The term at x is `(rate * x + shift) / divisor`, rounded down. The shift is less than 2^126
-// either way, so that numerator fits an i128.
-pub data Quotients { rate: Int, shift: i128, divisor: Int } where divisor > 0
+// The term at x is `(rate * x + shift) / divisor`, rounded down.
+pub type Quotients { pub readonly rate: Int, pub readonly shift: i128, pub readonly divisor: Int }
+  where divisor > 0
+  // So that numerator fits an i128.
+  claim -(1 << 126) < @shift < 1 << 126
+
+pub inline fn Quotients.new(rate: Int, shift: i128, divisor: Int) -> Quotients {
+  proved require -(1 << 126) < shift < 1 << 126
+
+  Quotients { rate, shift, divisor }
+}
+
+pub spec fn Quotients.exact_numerator(self, x: Int) -> Int { @rate * x + @shift }
+pub spec fn Quotients.term(self, x: Int) -> Int { @exact_numerator(x).floor_div(@divisor) }
+pub spec fn Quotients.remainder(self, x: Int) -> Int { @exact_numerator(x).floor_mod(@divisor) }
 
 inline fn Quotients.numerator(self, x: Int) -> i128 { i128(@rate) * x + @shift }
 
 // Returns the term at x, and its remainder.
 pub inline fn Quotients.divide_at(self, x: Int) -> (i128, Int) {
+  claim result.0 == @term(x) and result.1 == @remainder(x)
+
   floor_divide_wide(@numerator(x), @divisor)
 }
 
@@ -74,6 +90,10 @@ pub inline fn Quotients.count(self, from: Int, to: Int, bottom: Int) -> Wide {
 // Returns how far x can go downhill from 0 with its term still reaching the bottom, or none if
 // finding that takes wider numbers.
 inline fn Quotients.small_reach(self, bottom: Int) -> Small? {
+  claim if result is some(reach) {
+    @rate != 0 and reach == (@exact_numerator(0) - bottom * @divisor).floor_div(max(@rate, -@rate))
+  }
+
   if @rate == 0 or @rate == Int.min_value() { return none }
   (reach, _) = try floor_divide_small(@margin(bottom), @rate.abs())
   reach
@@ -91,22 +111,43 @@ fn Quotients.general_count(self, from: Int, to: Int, bottom: Int) -> Wide {
 
 // Returns the run's smallest remainder, and the first x that has it.
 pub inline fn Quotients.smallest_remainder(self, from: Int, to: Int) -> Low? {
+  claim (result is none) == (from >= to)
+  claim if result is some(low) {
+    from <= low.at < to
+      and low.value == @remainder(low.at)
+      and (every x in from..low.at { @remainder(x) > low.value })
+      and (every x in from..to { @remainder(x) >= low.value })
+  }
+
+  claim never panics
+
   if from >= to { return none }
-  low = @cycle(from, to, 0).lowest()
+  cycle = @cycle(from, to, 0)
+  low = cycle.lowest()
+  proof smallest_is_lowest(self, from, to, cycle, low)
   Low { ..low, at: from + low.at }
 }
 
 // Returns the first x in the run whose remainder is from `low` to `high`, including both.
 pub fn Quotients.find_remainder(self, from: Int, to: Int, low: Int, high: Int) -> Int? {
   require 0 <= low <= high < @divisor
+  claim if result is some(x) { from <= x < to and low <= @remainder(x) <= high }
+  claim every x in from..(result else to) { not low <= @remainder(x) <= high }
+  claim never panics
 
   if from >= to { return none }
-  from + (try @cycle(from, to, low).first_at_most(high - low))
+  cycle = @cycle(from, to, low)
+  first = cycle.first_at_most(high - low)
+  proof first_is_earliest(self, from, to, low, high, cycle, first else cycle.last + 1)
+  from + (try first)
 }
 
 // Returns a run's remainders, less `origin` and modulo the divisor. They repeat after `divisor`
 // terms, so a search needn't look any further.
 inline fn Quotients.cycle(self, from: Int, to: Int, origin: Int) -> Cycle {
+  proved require from < to and 0 <= origin < @divisor
+  claim @has_cycle(from, to, origin, result)
+
   Cycle {
     last: min(to.checked_sub(from) else @divisor, @divisor) - 1,
     step: floor_divide(@rate, @divisor).1,
