@@ -32,7 +32,9 @@ pub spec fn Flip.signed(self, n: Int) -> Int {
 
 // Returns -n if it's set, and otherwise n.
 pub inline fn Flip.negate(self, n: Int) -> Int {
+  proved require n > Int.min_value()
   claim result == @signed(n)
+  claim never panics
 
   (n ^ @mask) - @mask
 }

@@ -9,7 +9,7 @@ pub module
 part proofs/ticks
 
 import ./division { divide, floor_divide_wide, gcd, quotient_is_unique }
-import ./quotients { Quotients }
+import ./quotients { Quotients, ramp_term }
 import ./wide { full_product, high_word, low_word }
 
 pub type Wide = wide.Wide
@@ -134,10 +134,12 @@ inline fn Line.remainder_of(self, ticks: Int) -> Remainder {
 
 // Adds up the terms of a run.
 pub fn Line.sum(self, from: Int, to: Int) -> Wide {
-  tested claim if to - from <= 50 { result.value() == @exact_sum(from, to) }
+  claim result.value() == @exact_sum(from, to)
+  claim never panics
   claim terminates
   claim never allocates
 
+  proof sum_in_ticks(self, @quotients(), from, to)
   @quotients().sum(from, to)
 }
 

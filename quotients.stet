@@ -5,6 +5,7 @@ part proofs/quotients
 
 import ./descent { Cycle, Low }
 import ./division { Small, floor_divide, floor_divide_small, floor_divide_wide, quotient_is_unique }
+import ./proofs/ramps { Ramp }
 import ./runs { Count, LargeRun, SmallRun, max_weighted_count }
 import ./stairs { Stairs, max_count }
 import ./wide { Wide }
@@ -25,6 +26,10 @@ pub spec fn Quotients.exact_numerator(self, x: Int) -> Int { @rate * x + @shift 
 pub spec fn Quotients.term(self, x: Int) -> Int { @exact_numerator(x).floor_div(@divisor) }
 pub spec fn Quotients.remainder(self, x: Int) -> Int { @exact_numerator(x).floor_mod(@divisor) }
 
+pub spec fn Quotients.ramp(self) -> Ramp {
+  Ramp { step: @rate, start: @exact_numerator(0), divisor: @divisor }
+}
+
 inline fn Quotients.numerator(self, x: Int) -> i128 { i128(@rate) * x + @shift }
 
 // Returns the term at x, and its remainder.
@@ -35,9 +40,13 @@ pub inline fn Quotients.divide_at(self, x: Int) -> (i128, Int) {
 }
 
 pub fn Quotients.sum(self, from: Int, to: Int) -> Wide {
+  claim result.value() == @ramp().sum(from, to)
+  claim never panics
   claim terminates
 
-  if @small_run(from, to) is some(run) { Wide.of(run.sum()) } else { @large_sum(from, to) }
+  run = @small_run(from, to) else return @large_sum(from, to)
+  proof run_sums(self, from, run.count, run.stairs)
+  Wide.of(run.sum())
 }
 
 pub fn Quotients.weighted_sum(self, from: Int, to: Int) -> Wide {
@@ -51,11 +60,16 @@ pub fn Quotients.weighted_sum(self, from: Int, to: Int) -> Wide {
 spec fn pieces(from: Int, to: Int, size: Count) -> Int { max(to - from, 0).ceil_div(size) }
 
 fn Quotients.large_sum(self, from: Int, to: Int) -> Wide {
+  claim result.value() == @ramp().sum(from, to)
+  claim never panics
+
   var total = Wide.of(0), at = from
   while at < to {
+    invariant from <= at <= max(from, to) and total.value() == @ramp().sum(from, at)
     decreases pieces(at, to, max_count)  // No run has more than 16.
 
     run = @large_run(at, to, max_count)
+    proof add_piece(self, from, at, run.count, run.stairs)
     total = total.add(run.sum())
     at += run.count
   }
@@ -170,10 +184,21 @@ inline fn Quotients.part_that_reaches(self, from: Int, to: Int, bottom: Int) -> 
 
 // Returns none if the run is empty, or isn't small.
 inline fn Quotients.small_run(self, from: Int, to: Int) -> SmallRun? {
+  claim if result is some(run) {
+    run.from == from
+      and run.count == to - from
+      and run.first == @term(from)
+      and run.last == @term(to - 1)
+      and @has_stairs(from, run.count, run.stairs)
+  }
+
+  claim never panics
+
   count = try Count.of(try to.checked_sub(from))
   (slope, step) = floor_divide(@rate, @divisor)
   (first, start) = try floor_divide_small(@numerator(from), @divisor)
   (last, end) = try floor_divide_small(@numerator(to - 1), @divisor)
+  proof reduce_run(self, from, count - 1, slope, step, first, start, last, end)
   height = last - first - slope * (count - 1)
   stairs = Stairs(count - 1, height, step, @divisor, start, end)
   SmallRun { from, count, first, last, stairs }
@@ -181,11 +206,18 @@ inline fn Quotients.small_run(self, from: Int, to: Int) -> SmallRun? {
 
 // Returns the first terms of a run that isn't empty, up to a limit.
 inline fn Quotients.large_run(self, from: Int, to: Int, limit: Count) -> LargeRun {
+  proved require from < to
+  claim result.is_valid() and result.from == from and result.count == min(to - from, limit)
+  claim result.first == @term(from) and result.first + result.rise == @term(from + result.count - 1)
+  claim @has_stairs(from, result.count, result.stairs)
+  claim never panics
+
   count = Int(min(i128(to) - from, limit))
   width = count - 1
   (slope, step) = floor_divide(@rate, @divisor)
   (first, start) = @divide_at(from)
   (last, end) = @divide_at(from + width)
+  proof reduce_run(self, from, width, slope, step, first, start, last, end)
   rise = last - first
   height = Int(rise - i128(slope) * width)
   LargeRun { from, count, first, rise, stairs: Stairs(width, height, step, @divisor, start, end) }

@@ -19,10 +19,18 @@ pub inline fn max_weighted_count(divisor: Int) -> Count {
   if is_narrow(divisor) { max_count } else { 1 << 59 }
 }
 
+// The first formula above.
+pub spec fn twice_sum(count: Int, ends: Int, stairs: Stairs) -> Int {
+  count * ends + stairs.exact_area()
+}
+
 // Nearly every run is small, and needs no more than 128 bits.
 pub data SmallRun { from: Int, count: Count, first: Small, last: Small, stairs: Stairs }
 
 pub inline fn SmallRun.sum(self) -> i128 {
+  claim result == twice_sum(@count, @first + @last, @stairs).floor_div(2)
+  claim never panics
+
   (full_product(@first + @last, @count) + @stairs.area()) >> 1
 }
 
@@ -67,9 +75,29 @@ inline fn divide_multiple_of_24(n: i128) -> i128 {
 
 pub data LargeRun { from: Int, count: Count, first: i128, rise: i128, stairs: Stairs }
 
-pub inline fn LargeRun.sum(self) -> Wide { @sum_with(@stairs.area()) }
+// Its last term fits an i128, as its first does.
+pub spec fn LargeRun.is_valid(self) -> Bool {
+  @stairs.width == @count - 1 and i128.min_value() <= @first + @rise <= i128.max_value()
+}
+
+pub spec fn LargeRun.exact_sum(self) -> Int {
+  twice_sum(@count, 2 * @first + @rise, @stairs).floor_div(2)
+}
+
+pub inline fn LargeRun.sum(self) -> Wide {
+  proved require @is_valid()
+  claim result.value() == @exact_sum()
+  claim never panics
+
+  @sum_with(@stairs.area())
+}
 
 inline fn LargeRun.sum_with(self, area: Int) -> Wide {
+  proved require @is_valid() and area == @stairs.exact_area()
+  proved require -7 * @stairs.width <= area <= 7 * @stairs.width
+  claim result.value() == @exact_sum() and -(1 << 188) <= result.value() <= 1 << 188
+  claim never panics
+
   // Halving the rise first saves dividing a Wide.
   rest = (Int(@rise & 1) * @count + area) >> 1
   Wide.product(@first + (@rise >> 1), @count).add(Wide.of(rest))

@@ -11,24 +11,44 @@
 // The remainders at both ends are followed through the turns. That way nothing that's divided is
 // wider than the divisor, and none of a turn's three divisions has to wait for another.
 
-import ./division { Flip, Nearest, divide, divide_nearest, is_narrow }
+part proofs/stairs
 
-// A longer run is added up in pieces, so that a turn's numbers fit in Ints. They stay under 8 times
-// the first width.
+import ./division { Flip, Nearest, divide, divide_nearest, is_narrow }
+import ./proofs/ramps { Ramp }
+
+// A longer run is added up in pieces, so that a turn's numbers fit in Ints.
 pub const max_count = 1 << 60
 
-// The stairs rise by `height` from column 0 to column `width`, so that
-// `step * width + start == divisor * height + end`. If they're flipped, `start` and `end` stand for
-// each other. Really swapping them would make each one's division wait for the other's.
-pub data Stairs {
-  width: Int,
-  height: Int,
-  step: Int,
-  divisor: Int,
-  start: Int,
-  end: Int,
-  flip: Flip,
+// The stairs rise by `height` from column 0 to column `width`. If they're flipped, `start` and
+// `end` stand for each other. Really swapping them would make each one's division wait for the
+// other's.
+pub type Stairs {
+  pub readonly width: Int,
+  pub readonly height: Int,
+  pub readonly step: Int,
+  pub readonly divisor: Int,
+  pub readonly start: Int,
+  pub readonly end: Int,
+  pub readonly flip: Flip,
 }
+  claim 0 <= @width < max_count and 0 <= 2 * @height <= @width + 1
+  claim 0 <= 2 * @step <= @divisor and 0 <= @start < @divisor and 0 <= @end < @divisor
+  claim @step * @width + @flip.signed(@start - @end) == @divisor * @height
+
+// The remainders at the first term and the last.
+pub spec fn Stairs.first(self) -> Int {
+  if @flip.is_set() { @end } else { @start }
+}
+
+pub spec fn Stairs.last(self) -> Int {
+  if @flip.is_set() { @start } else { @end }
+}
+
+pub spec fn Stairs.ramp(self) -> Ramp { Ramp { step: @step, start: @first(), divisor: @divisor } }
+pub spec fn Stairs.exact_area(self) -> Int { @ramp().area(0, @width) }
+
+// The moment is for the columns as they were given to `new`.
+pub spec fn Stairs.exact_moment(self) -> Int { @flip.signed(@ramp().column_moment(0, @width)) }
 
 // Stairs that rise in most columns are replaced by those that rise in the others, taken from right
 // to left. They have the same area, and their step is at most half the divisor.
@@ -40,6 +60,15 @@ pub inline fn Stairs.new(
   start: Int,
   end: Int,
 ) -> Stairs {
+  proved require 0 <= width < max_count and step * width + start == divisor * height + end
+  proved require 0 <= step < divisor and 0 <= start < divisor and 0 <= end < divisor
+  spec ramp = Ramp { step, start, divisor }
+  claim result.width == width and result.divisor == divisor
+  claim result.exact_area() == ramp.area(0, width)
+  claim result.exact_moment() == ramp.column_moment(0, width)
+  claim never panics
+
+  proof other_stairs(ramp, width, height, end)
   (other_step, other_height) = (divisor - step, width - height)
   Stairs {
     width,
@@ -54,15 +83,36 @@ pub inline fn Stairs.new(
 
 // Returns twice the sum of the terms' heights above the chord.
 pub inline fn Stairs.area(self) -> Int {
+  claim result == @exact_area() and -7 * @width <= result <= 7 * @width
+  claim never panics
+
   var area = 0
-  even = @turn_until_even(sliver => { area += sliver.area })
-  area + even.last_turn().area
+  spec var rest = self
+  even = @turn_until_even(sliver => {
+    invariant @has_area_left(area, rest)
+
+    proof turn_keeps_area(self, area, rest, sliver, sliver.rest)
+    area += sliver.area
+    spec rest = sliver.rest
+  })
+
+  last = even.last_turn()
+  proof last_turn_ends_area(self, area, even, last)
+  area + last.area
 }
 
 // The new chord has `height` treads, which are taken to be `tread` long. It's `stretch` columns
 // wider than the old one, and its middle is half a row lower and `shift` half columns further left.
 // `area` is twice the area between the two, and `flip` says which way the new stairs run.
-pub data Sliver { height: Int, tread: Int, stretch: Int, shift: Int, area: Int, flip: Flip }
+pub data Sliver {
+  height: Int,
+  tread: Int,
+  stretch: Int,
+  shift: Int,
+  area: Int,
+  flip: Flip,
+  rest: ProofOnly<Stairs>,
+}
 
 // Returns the stairs that are left for `last_turn`.
 pub inline fn Stairs.turn_until_even(self, visit: fn(Sliver)) -> Stairs {
@@ -99,10 +149,13 @@ inline fn Stairs.is_reduced(self) -> Bool {
 }
 
 // All the treads of even stairs are the same length, apart from the two that the ends cut short.
-inline fn Stairs.is_even(self) -> Bool { @step <= 1 or @height <= 1 }
+pub inline fn Stairs.is_even(self) -> Bool { @step <= 1 or @height <= 1 }
 
 inline fn Stairs.turn(edit self, narrowly: Bool) -> Sliver {
-  claim 0 <= 2 * @step <= old @step
+  proved require not @is_even() and (not narrowly or is_narrow(@divisor))
+  claim 0 <= 2 * @step <= old @step and @divisor == old @step
+  claim (old self).turns_to(self, result) and result.rest == self
+  claim never panics
 
   // If the tread is rounded down, the stairs that are left run the other way.
   Nearest { quotient: tread, miss: step, is_short: flip } =
@@ -112,6 +165,7 @@ inline fn Stairs.turn(edit self, narrowly: Bool) -> Sliver {
   // columns before the last term.
   (before, start) = divide(@start, @step, narrowly)
   (after, end) = divide(@end, @step, narrowly)
+  proof turn_fits(self, tread, step, flip, before, after)
   stretch = @flip.negate(before - after)
   shift = before + after + 1
 
@@ -126,20 +180,41 @@ inline fn Stairs.turn(edit self, narrowly: Bool) -> Sliver {
     flip: @flip.then(flip),
   }
 
-  Sliver { height, tread, stretch, shift, area: height * shift - width, flip }
+  Sliver {
+    height,
+    tread,
+    stretch,
+    shift,
+    area: height * shift - width,
+    flip,
+    rest: proof_only(self),
+  }
 }
 
 // Even stairs leave nothing once their treads are taken off.
 pub inline fn Stairs.last_turn(self) -> Sliver {
+  proved require @is_even()
+  claim @ends_with(result)
+  claim never panics
+
   // With no whole tread, any length will do, and the true one could make a weight overflow.
   tread = if @height > 1 { @divisor } else { 0 }
   end = if @flip.is_set() { @start } else { @end }
   (after, _) = divide(if @height > 0 { end } else { 0 }, max(@step, 1))
 
+  proof last_turn_fits(self, after)
   width = tread * @height
   stretch = width - @width
   shift = 2 * after + 1 + stretch
-  Sliver { height: @height, tread, stretch, shift, area: @height * shift - width, flip: Flip.off() }
+  Sliver {
+    height: @height,
+    tread,
+    stretch,
+    shift,
+    area: @height * shift - width,
+    flip: Flip.off(),
+    rest: proof_only(self),
+  }
 }
 
 // The number of binary digits in n.

@@ -77,3 +77,93 @@ proof fn first_is_earliest(
 
   if first <= cycle.last { place_in_cycle(quotients, from, to, low, cycle, end) }
 }
+
+// The stairs have the same shape as the run.
+spec fn Quotients.has_stairs(self, from: Int, count: Int, stairs: Stairs) -> Bool {
+  stairs.width == count - 1
+    and stairs.divisor == @divisor
+    and stairs.exact_area() == @ramp().area(from, count - 1)
+    and stairs.exact_moment() == @ramp().column_moment(from, count - 1)
+}
+
+pub proof fn ramp_term(quotients: Quotients, x: Int) {
+  claim quotients.ramp().term(x) == quotients.term(x)
+
+  ramps.term_is(quotients.ramp(), x, quotients.term(x))
+}
+
+// Taking off the first term and the slope's whole part leaves stairs of the same shape.
+proof fn reduce_run(
+  quotients: Quotients,
+  from: Int,
+  width: Int,
+  slope: Int,
+  step: Int,
+  first: Int,
+  start: Int,
+  last: Int,
+  end: Int,
+) {
+  spec divisor = quotients.divisor
+
+  require width >= 0, 0 <= step < divisor, 0 <= start < divisor, 0 <= end < divisor
+  require slope * divisor + step == quotients.rate
+  require first * divisor + start == quotients.exact_numerator(from)
+  require last * divisor + end == quotients.exact_numerator(from + width)
+
+  spec height = last - first - slope * width
+  spec reduced = Ramp { step, start, divisor }
+  claim first == quotients.term(from) and last == quotients.term(from + width)
+  claim 0 <= height <= width and step * width + start == divisor * height + end
+  claim reduced.area(0, width) == quotients.ramp().area(from, width)
+  claim reduced.column_moment(0, width) == quotients.ramp().column_moment(from, width)
+
+  prove step * width + start == divisor * height + end
+  prove 0 <= step * width <= divisor * width
+  ramps.shear_shape(quotients.ramp(), from, reduced, first, slope, width)
+}
+
+// The two formulas at the top of runs.stet.
+proof fn run_sums(quotients: Quotients, from: Int, count: Int, stairs: Stairs) {
+  require quotients.has_stairs(from, count, stairs)
+
+  spec (first, last) = (quotients.term(from), quotients.term(from + count - 1))
+  spec sum = quotients.ramp().sum(from, from + count)
+  claim 2 * sum == runs.twice_sum(count, first + last, stairs)
+
+  ramp_term(quotients, from)
+  ramp_term(quotients, from + count - 1)
+  unfold quotients.ramp().area(from, count - 1)
+}
+
+// A term is less than 2^127 either way, and an x at most 2^63.
+proof fn sums_fit(quotients: Quotients, from: Int, to: Int) {
+  require Int.min_value() <= from <= to <= Int.max_value()
+  decreases to - from
+
+  spec (sum, weighted) = (quotients.ramp().sum(from, to), quotients.ramp().weighted_sum(from, to))
+  claim -(to - from) * (1 << 127) <= sum <= (to - from) * (1 << 127)
+  claim -(to - from) * (1 << 190) <= weighted <= (to - from) * (1 << 190)
+
+  if from < to {
+    sums_fit(quotients, from, to - 1)
+    ramp_term(quotients, to - 1)
+    prove -(1 << 127) <= quotients.exact_numerator(to - 1) <= 1 << 127
+    prove -(1 << 127) <= quotients.term(to - 1) <= 1 << 127
+    prove -(1 << 190) <= (to - 1) * quotients.term(to - 1) <= 1 << 190
+  }
+}
+
+proof fn add_piece(quotients: Quotients, from: Int, at: Int, count: Int, stairs: Stairs) {
+  require Int.min_value() <= from <= at, at + count <= Int.max_value()
+  require quotients.has_stairs(at, count, stairs)
+
+  spec (first, last) = (quotients.term(at), quotients.term(at + count - 1))
+  spec sum = quotients.ramp().sum(from, at + count)
+  claim 2 * (sum - quotients.ramp().sum(from, at)) == runs.twice_sum(count, first + last, stairs)
+  claim -(1 << 191) <= sum <= 1 << 191
+
+  run_sums(quotients, at, count, stairs)
+  ramps.split_sums(quotients.ramp(), from, at, at + count)
+  sums_fit(quotients, from, at + count)
+}

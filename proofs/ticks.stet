@@ -126,3 +126,15 @@ proof fn compare_with_limit(line: Line, x: Int, limit: Fraction, ticks: Ticks) {
     cases line.ticks_at(x) < ticks.whole, line.ticks_at(x) > ticks.whole
   }
 }
+
+proof fn sum_in_ticks(line: Line, quotients: Quotients, from: Int, to: Int) {
+  require line.has_quotients(quotients, 0)
+  decreases to - from
+  claim line.exact_sum(from, to) == quotients.ramp().sum(from, to)
+
+  if from < to {
+    sum_in_ticks(line, quotients, from, to - 1)
+    split_value(line, to - 1)
+    ramp_term(quotients, to - 1)
+  }
+}
