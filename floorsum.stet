@@ -145,10 +145,12 @@ pub fn Line.sum(self, from: Int, to: Int) -> Wide {
 
 // Adds up the terms of a run, each multiplied by its x.
 pub fn Line.weighted_sum(self, from: Int, to: Int) -> Wide {
-  tested claim if to - from <= 50 { result.value() == @exact_weighted_sum(from, to) }
+  claim result.value() == @exact_weighted_sum(from, to)
+  claim never panics
   claim terminates
   claim never allocates
 
+  proof sum_in_ticks(self, @quotients(), from, to)
   @quotients().weighted_sum(from, to)
 }
 

@@ -3,14 +3,36 @@
 // A point's weight is how many columns it is to the right of the run's middle. That stays linear
 // through each turn, so a sliver's total weight, or *moment*, has a formula.
 
-import ./stairs { Sliver, Stairs }
+part proofs/moments
+
+import ./division { is_narrow }
+import ./proofs/ramps
+import ./stairs {
+  Sliver, Stairs, area_fits, last_turn_ends_area, one_rise_fits, sliver_shape, treads_fit,
+  turn_keeps_area,
+}
 import ./wide { full_product }
 
 // `area` is twice the sum of the terms' heights above the chord. `moment` is 24 times the sum of
 // each of those heights times its weight.
 pub data Moments { area: Int, moment: i128 }
 
+// Weights need more room than areas do. Turns only go on while a whole tread lies inside the run,
+// which keeps every weight under 16 times the first width. With a narrow divisor, the turns add
+// next to nothing to a weight.
+pub const max_wide_count = 1 << 59
+
+pub spec fn can_weigh(stairs: Stairs) -> Bool {
+  stairs.width < max_wide_count or is_narrow(stairs.divisor)
+}
+
 pub inline fn Moments.of(stairs: Stairs) -> Moments {
+  proved require can_weigh(stairs)
+  claim result.area == stairs.exact_area() and result.moment == stairs.exact_moment()
+  claim is_within(result.area, 7 * stairs.width)
+  claim is_within(result.moment, (448 << 59) * (stairs.width + 2))
+  claim never panics
+
   var weight = Weight {
     per_column: stairs.flip.negate(1),
     per_row: 0,
@@ -19,9 +41,22 @@ pub inline fn Moments.of(stairs: Stairs) -> Moments {
   }
 
   var total = Total { corners: stairs.flip.negate(-2 * stairs.height) }
-  even = stairs.turn_until_even(sliver => total.add(sliver, edit weight))
+  spec var rest = stairs
+  proof first_weight(stairs, weight, total)
+  even = stairs.turn_until_even(sliver => {
+    invariant total.has_left(stairs, rest, weight)
+
+    spec (was, weighed) = (total, weight)
+    proof turn_has_room(stairs, total, rest, weight, sliver, sliver.rest)
+    total.add(sliver, edit weight)
+    proof turn_keeps_total(stairs, was, rest, weighed, sliver, total, sliver.rest, weight)
+    spec rest = sliver.rest
+  })
+
+  last = even.last_turn()
+  proof last_turn_ends_total(stairs, total, even, weight, last)
   total.corners += weight.per_column * even.height
-  total.add(even.last_turn(), edit weight)
+  total.add(last, edit weight)
   Moments { area: total.area, moment: total.moment + total.corners }
 }
 
@@ -36,6 +71,10 @@ data Total { area: Int = 0, moment: i128 = 0, corners: Int }
 
 // Adds a sliver, and carries the weight over to the stairs that are left.
 inline fn Total.add(edit self, sliver: Sliver, edit weight: Weight) {
+  proved require weight.has_room(sliver) and @has_room(sliver, weight, 0)
+  claim (old self).adds_to(self, sliver, old weight) and (old weight).carries_to(weight, sliver)
+  claim never panics
+
   Weight { per_column, per_row, across, ends } = weight
   @area += sliver.area
   @corners -= per_row * sliver.stretch
@@ -57,3 +96,5 @@ inline fn Total.add(edit self, sliver: Sliver, edit weight: Weight) {
     ends: new_ends,
   }
 }
+
+pub spec fn is_within(n: Int, limit: Int) -> Bool { -limit <= n <= limit }

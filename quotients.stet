@@ -5,6 +5,7 @@ part proofs/quotients
 
 import ./descent { Cycle, Low }
 import ./division { Small, floor_divide, floor_divide_small, floor_divide_wide, quotient_is_unique }
+import ./moments { max_wide_count }
 import ./proofs/ramps { Ramp }
 import ./runs { Count, LargeRun, SmallRun, max_weighted_count }
 import ./stairs { Stairs, max_count }
@@ -50,9 +51,15 @@ pub fn Quotients.sum(self, from: Int, to: Int) -> Wide {
 }
 
 pub fn Quotients.weighted_sum(self, from: Int, to: Int) -> Wide {
+  claim result.value() == @ramp().weighted_sum(from, to)
+  claim never panics
   claim terminates
 
-  if @small_run(from, to) is some(run) and run.weighted_sum() is some(sum) { return Wide.of(sum) }
+  if @small_run(from, to) is some(run) {
+    proof run_sums(self, from, run.count, run.stairs)
+    if run.weighted_sum() is some(sum) { return Wide.of(sum) }
+  }
+
   @large_weighted_sum(from, to)
 }
 
@@ -78,12 +85,19 @@ fn Quotients.large_sum(self, from: Int, to: Int) -> Wide {
 }
 
 fn Quotients.large_weighted_sum(self, from: Int, to: Int) -> Wide {
+  claim result.value() == @ramp().weighted_sum(from, to)
+  claim never panics
+
   var total = Wide.of(0), at = from
   while at < to {
-    decreases pieces(at, to, 1 << 59)  // No run has more than 32.
+    invariant from <= at <= max(from, to) and total.value() == @ramp().weighted_sum(from, at)
+    decreases pieces(at, to, max_wide_count)  // No run has more than 32.
 
     run = @large_run(at, to, max_weighted_count(@divisor))
-    total = total.add(run.weighted_sum())
+    proof add_piece(self, from, at, run.count, run.stairs)
+    piece = run.weighted_sum()
+    prove total.value() + piece.value() == @ramp().weighted_sum(from, at + run.count)
+    total = total.add(piece)
     at += run.count
   }
 

@@ -4,24 +4,35 @@
 //   2 * sum = count * (first + last) + area
 //   24 * weighted sum = 24 * middle * sum + 2 * rise * count * (count + 1) + moment
 
+part proofs/runs
+
 import ./division { Small, is_narrow }
-import ./moments { Moments }
+import ./moments { Moments, can_weigh, is_within, max_wide_count, product_within }
 import ./stairs { Stairs, max_count }
 import ./wide { Wide, full_product, high_word, low_word }
 
 pub type Count = Int where 1 <= it <= max_count
 
-// Weights need more room than areas do. Turns only go on while a whole tread lies inside the run,
-// so each moves a weight by at most a few times the first width. Treads grow as Euclid's
-// convergents do, so the moves add up to less than 16 times that width. But no convergent is more
-// than the divisor, so with a narrow one they add next to nothing.
 pub inline fn max_weighted_count(divisor: Int) -> Count {
-  if is_narrow(divisor) { max_count } else { 1 << 59 }
+  if is_narrow(divisor) { max_count } else { max_wide_count }
 }
 
 // The first formula above.
 pub spec fn twice_sum(count: Int, ends: Int, stairs: Stairs) -> Int {
   count * ends + stairs.exact_area()
+}
+
+// The second.
+pub spec fn weighted_sum_times_24(
+  from: Int,
+  count: Int,
+  first: Int,
+  last: Int,
+  stairs: Stairs,
+) -> Int {
+  6 * (2 * from + count - 1) * twice_sum(count, first + last, stairs)
+    + 2 * (last - first) * count * (count + 1)
+    + stairs.exact_moment()
 }
 
 // Nearly every run is small, and needs no more than 128 bits.
@@ -36,25 +47,36 @@ pub inline fn SmallRun.sum(self) -> i128 {
 
 // Returns none if it might need more than 128 bits.
 pub inline fn SmallRun.weighted_sum(self) -> i128? {
-  // No x is as large as twice the reach, and no term is larger than the size. So the two products
-  // below come to at most `56 * reach * size * count`.
+  spec times_24 = weighted_sum_times_24(@from, @count, @first, @last, @stairs)
+  proved require @stairs.width == @count - 1 and times_24 % 24 == 0
+  claim if result is some(sum) { 24 * sum == times_24 }
+  claim never panics
+
+  // No x is as large as twice the reach, and no term is larger than the size.
   reach = magnitude(@from) | @count
   size = (magnitude(@first) | magnitude(@last)) + 1
   if reach >= 1 << 58 or reach.bit_width() + size.bit_width() + @count.bit_width() > 120 {
     return none
   }
 
+  prove is_within(@from, reach + 1) and @count <= reach by bits
+  prove is_within(@first, size) and is_within(@last, size) by bits
+  proof product_of_widths(reach, size, @count)
+  proof chord_fits(self, reach, size)
   middle_times_12 = 6 * (2 * @from + @count - 1)
   mean =
     full_product(middle_times_12, @first + @last) + full_product(2 * (@last - @first), @count + 1)
   chord = times(mean, @count)
   moments = Moments.of(@stairs)
+  proof product_within(middle_times_12, 18 << 58, moments.area, 7 << 58)
   divide_multiple_of_24(chord + full_product(middle_times_12, moments.area) + moments.moment)
 }
 
 // A plain `*` would branch on whether n fits one word, which can't be predicted.
 inline fn times(n: i128, count: Count) -> i128 {
+  proved require is_within(n * count, 1 << 126)
   claim result == n * count
+  claim never panics
 
   high = high_word(n) * count
   (i128(high) << 64) + i128(low_word(n)) * count
@@ -68,8 +90,10 @@ inline fn magnitude(n: Int) -> Int { max(n, -1 - n) }
 const third: i128 = -0x5555_5555_5555_5555_5555_5555_5555_5555
 
 inline fn divide_multiple_of_24(n: i128) -> i128 {
-  claim if n % 24 == 0 { result == n / 24 }
+  proved require n % 24 == 0
+  claim result == n / 24
 
+  proof third_divides(n >> 3, n / 24)
   (n >> 3) *% third
 }
 
@@ -104,8 +128,20 @@ inline fn LargeRun.sum_with(self, area: Int) -> Wide {
 }
 
 pub inline fn LargeRun.weighted_sum(self) -> Wide {
+  spec times_24 = weighted_sum_times_24(@from, @count, @first, @first + @rise, @stairs)
+  proved require @is_valid() and can_weigh(@stairs)
+  proved require twice_sum(@count, 2 * @first + @rise, @stairs) % 2 == 0 and times_24 % 24 == 0
+  claim 24 * result.value() == times_24
+  claim never panics
+
   moments = Moments.of(@stairs)
   sum = @sum_with(moments.area)
   moment = Wide.product(@rise, full_product(2 * @count, @count + 1)).add(Wide.of(moments.moment))
+  proof {
+    product_within(sum.value(), 1 << 188, @from, 1 << 63)
+    product_within(sum.value(), 1 << 188, @count - 1, max_count)
+    product_within(@rise, 1 << 127, 2 * @count * (@count + 1), 1 << 122)
+  }
+
   sum.mul(@from).add(sum.mul(@count - 1).mul(12).add(moment).floor_div(24))
 }

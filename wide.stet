@@ -140,15 +140,24 @@ pub inline fn Wide.floor_div(self, divisor: Int) -> Wide {
 pub inline fn Wide.mul(self, factor: Int) -> Wide {
   claim result.value() == @value() * factor
 
-  bottom = i128(factor) * @bottom
-  lower = i128(factor) * @lower + (bottom >> 64)
-  upper = i128(factor) * @upper + (lower >> 64)
+  bottom = multiply_add(factor, @bottom, 0)
+  lower = multiply_add(factor, @lower, high_word(bottom))
+  upper = multiply_add(factor, @upper, high_word(lower))
   Wide {
     top: Int(i128(factor) * @top + (upper >> 64)),
     upper: low_word(upper),
     lower: low_word(lower),
     bottom: low_word(bottom),
   }
+}
+
+// This always fits, though only just.
+inline fn multiply_add(factor: Int, word: u64, carry: Int) -> i128 {
+  claim result == factor * word + carry
+  claim never panics
+
+  prove Int.min_value() * word <= factor * word <= Int.max_value() * word
+  i128(factor) * word + carry
 }
 
 // Returns none if the number doesn't fit.

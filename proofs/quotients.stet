@@ -130,10 +130,13 @@ proof fn run_sums(quotients: Quotients, from: Int, count: Int, stairs: Stairs) {
   spec (first, last) = (quotients.term(from), quotients.term(from + count - 1))
   spec sum = quotients.ramp().sum(from, from + count)
   claim 2 * sum == runs.twice_sum(count, first + last, stairs)
+  claim 24 * quotients.ramp().weighted_sum(from, from + count)
+    == runs.weighted_sum_times_24(from, count, first, last, stairs)
 
   ramp_term(quotients, from)
   ramp_term(quotients, from + count - 1)
   unfold quotients.ramp().area(from, count - 1)
+  unfold quotients.ramp().column_moment(from, count - 1)
 }
 
 // A term is less than 2^127 either way, and an x at most 2^63.
@@ -160,8 +163,11 @@ proof fn add_piece(quotients: Quotients, from: Int, at: Int, count: Int, stairs:
 
   spec (first, last) = (quotients.term(at), quotients.term(at + count - 1))
   spec sum = quotients.ramp().sum(from, at + count)
+  spec weighted = quotients.ramp().weighted_sum(from, at + count)
   claim 2 * (sum - quotients.ramp().sum(from, at)) == runs.twice_sum(count, first + last, stairs)
-  claim -(1 << 191) <= sum <= 1 << 191
+  claim 24 * (weighted - quotients.ramp().weighted_sum(from, at))
+    == runs.weighted_sum_times_24(at, count, first, last, stairs)
+  claim -(1 << 191) <= sum <= 1 << 191 and -(1 << 254) <= weighted <= 1 << 254
 
   run_sums(quotients, at, count, stairs)
   ramps.split_sums(quotients.ramp(), from, at, at + count)

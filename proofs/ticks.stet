@@ -131,6 +131,7 @@ proof fn sum_in_ticks(line: Line, quotients: Quotients, from: Int, to: Int) {
   require line.has_quotients(quotients, 0)
   decreases to - from
   claim line.exact_sum(from, to) == quotients.ramp().sum(from, to)
+  claim line.exact_weighted_sum(from, to) == quotients.ramp().weighted_sum(from, to)
 
   if from < to {
     sum_in_ticks(line, quotients, from, to - 1)
