@@ -156,22 +156,27 @@ pub fn Line.weighted_sum(self, from: Int, to: Int) -> Wide {
 
 // Counts the grid points (x, y) that are on or under the line, with x in the run and `y >= bottom`.
 pub fn Line.count_on_or_under(self, from: Int, to: Int, bottom: Int) -> Wide {
-  tested claim if to - from <= 50 { result.value() == @exact_count(from, to, bottom, true) }
+  claim result.value() == @exact_count(from, to, bottom, true)
+  claim never panics
   claim terminates
   claim never allocates
 
+  proof count_in_ticks(self, @quotients(), from, to, bottom, true)
   @quotients().count(from, to, bottom)
 }
 
 // The same, but leaves out the points that are on the line.
 pub fn Line.count_under(self, from: Int, to: Int, bottom: Int) -> Wide {
-  tested claim if to - from <= 50 { result.value() == @exact_count(from, to, bottom, false) }
+  claim result.value() == @exact_count(from, to, bottom, false)
+  claim never panics
   claim terminates
   claim never allocates
 
   // With part of a tick left over, the line meets no grid point. Otherwise, lowering it by a tick
   // loses just those that it meets.
-  @quotients(lower_by: Int(@in_ticks(@offset).excess == 0)).count(from, to, bottom)
+  lowered = @quotients(lower_by: Int(@in_ticks(@offset).excess == 0))
+  proof count_in_ticks(self, lowered, from, to, bottom, false)
+  lowered.count(from, to, bottom)
 }
 
 // Returns the smallest remainder in a run, and the first x that has it. Returns none if the run is

@@ -5,7 +5,7 @@ part proofs/quotients
 
 import ./descent { Cycle, Low }
 import ./division { Small, floor_divide, floor_divide_small, floor_divide_wide, quotient_is_unique }
-import ./moments { max_wide_count }
+import ./moments { max_wide_count, product_within }
 import ./proofs/ramps { Ramp }
 import ./runs { Count, LargeRun, SmallRun, max_weighted_count }
 import ./stairs { Stairs, max_count }
@@ -29,6 +29,16 @@ pub spec fn Quotients.remainder(self, x: Int) -> Int { @exact_numerator(x).floor
 
 pub spec fn Quotients.ramp(self) -> Ramp {
   Ramp { step: @rate, start: @exact_numerator(0), divisor: @divisor }
+}
+
+pub spec fn Quotients.exact_count(self, from: Int, to: Int, bottom: Int) -> Int {
+  decreases to - from
+
+  if to <= from {
+    0
+  } else {
+    @exact_count(from, to - 1, bottom) + max(@term(to - 1) - bottom + 1, 0)
+  }
 }
 
 inline fn Quotients.numerator(self, x: Int) -> i128 { i128(@rate) * x + @shift }
@@ -106,24 +116,30 @@ fn Quotients.large_weighted_sum(self, from: Int, to: Int) -> Wide {
 
 // Counts the pairs (x, y) with x in the run, and y from `bottom` up to and including the term at x.
 pub inline fn Quotients.count(self, from: Int, to: Int, bottom: Int) -> Wide {
+  claim result.value() == @exact_count(from, to, bottom)
+  claim never panics
+
   reach = @small_reach(bottom) else return @general_count(from, to, bottom)
   start = if @rate > 0 { max(from, -reach) } else { from }
   end = if @rate > 0 { to } else { min(to, reach + 1) }
+  proof count_part(self, from, to, bottom, start, end)
   if start >= end { return Wide.of(0) }
 
   // Moving the bottom to row 1 makes each term its column's count.
+  proof move_bottom(self, start, end, bottom)
   Quotients { ..self, shift: @margin(bottom) + @divisor }.sum(start, end)
 }
 
 // Returns how far x can go downhill from 0 with its term still reaching the bottom, or none if
 // finding that takes wider numbers.
 inline fn Quotients.small_reach(self, bottom: Int) -> Small? {
-  claim if result is some(reach) {
-    @rate != 0 and reach == (@exact_numerator(0) - bottom * @divisor).floor_div(max(@rate, -@rate))
-  }
+  claim if result is some(reach) { @rate != 0 and reach == @exact_reach(bottom) }
+  claim result is none or -(1 << 125) <= @exact_margin(bottom) <= 1 << 125
 
   if @rate == 0 or @rate == Int.min_value() { return none }
-  (reach, _) = try floor_divide_small(@margin(bottom), @rate.abs())
+  (reach, _left) = try floor_divide_small(@margin(bottom), @rate.abs())
+  proof quotient_is_unique(@exact_margin(bottom), max(@rate, -@rate), reach, _left)
+  proof product_within(reach, 1 << 61, max(@rate, -@rate), 1 << 63)
   reach
 }
 
@@ -132,8 +148,17 @@ inline fn Quotients.margin(self, bottom: Int) -> i128 { @shift - i128(bottom) * 
 
 // This also covers a line that crosses the bottom far away, or never.
 fn Quotients.general_count(self, from: Int, to: Int, bottom: Int) -> Wide {
+  claim result.value() == @exact_count(from, to, bottom)
+  claim never panics
+
   (start, end) = @part_that_reaches(from, to, bottom)
+  proof count_part(self, from, to, bottom, start, end)
   if start >= end { return Wide.of(0) }
+  proof {
+    sums_fit(self, start, end)
+    product_within(end - start, 1 << 64, 1 - bottom, 1 << 64)
+  }
+
   @sum(Int(start), Int(end)).add(Wide.product(end - start, 1 - i128(bottom)))
 }
 
@@ -187,6 +212,8 @@ inline fn Quotients.cycle(self, from: Int, to: Int, origin: Int) -> Cycle {
 // Returns the part of the run whose terms are at least `bottom`. If it's empty, its ends may not
 // fit in Ints.
 inline fn Quotients.part_that_reaches(self, from: Int, to: Int, bottom: Int) -> (i128, i128) {
+  claim @reaches_in(from, to, bottom, result.0, result.1)
+
   margin = @margin(bottom)
   if @rate > 0 { return (max(i128(from), -margin.floor_div(@rate)), to) }
   if @rate < 0 {

@@ -173,3 +173,62 @@ proof fn add_piece(quotients: Quotients, from: Int, at: Int, count: Int, stairs:
   ramps.split_sums(quotients.ramp(), from, at, at + count)
   sums_fit(quotients, from, at + count)
 }
+
+spec fn Quotients.exact_margin(self, bottom: Int) -> Int { @shift - bottom * @divisor }
+
+spec fn Quotients.exact_reach(self, bottom: Int) -> Int {
+  require @rate != 0
+
+  @exact_margin(bottom).floor_div(max(@rate, -@rate))
+}
+
+// `start..end` is the part of the run whose terms reach the bottom.
+spec fn Quotients.reaches_in(self, from: Int, to: Int, bottom: Int, start: Int, end: Int) -> Bool {
+  if @rate > 0 {
+    start == max(from, -@exact_reach(bottom)) and end == to
+  } else if @rate < 0 {
+    start == from and end == min(to, @exact_reach(bottom) + 1)
+  } else {
+    start == from and end == if @exact_margin(bottom) >= 0 { to } else { from }
+  }
+}
+
+proof fn count_part(quotients: Quotients, from: Int, to: Int, bottom: Int, start: Int, end: Int) {
+  require quotients.reaches_in(from, to, bottom, start, end)
+  decreases to - from
+  claim quotients.exact_count(from, to, bottom)
+    == if start < end {
+      quotients.ramp().sum(start, end) + (end - start) * (1 - bottom)
+    } else {
+      0
+    }
+
+  if from < to {
+    count_part(quotients, from, to - 1, bottom, start, min(end, to - 1))
+    ramp_term(quotients, to - 1)
+    term_reaches(quotients, to - 1, bottom)
+  }
+}
+
+proof fn term_reaches(quotients: Quotients, x: Int, bottom: Int) {
+  spec reaches = quotients.term(x) >= bottom
+  claim if quotients.rate > 0 { reaches == (x >= -quotients.exact_reach(bottom)) }
+  claim if quotients.rate < 0 { reaches == (x <= quotients.exact_reach(bottom)) }
+  claim if quotients.rate == 0 { reaches == (quotients.exact_margin(bottom) >= 0) }
+
+  prove reaches == (quotients.rate * x + quotients.exact_margin(bottom) >= 0)
+}
+
+proof fn move_bottom(quotients: Quotients, from: Int, to: Int, bottom: Int) {
+  require from <= to
+  decreases to - from
+
+  spec ramp = quotients.ramp()
+  spec moved = Ramp { ..ramp, start: quotients.exact_margin(bottom) + quotients.divisor }
+  claim moved.sum(from, to) == ramp.sum(from, to) + (to - from) * (1 - bottom)
+
+  if from < to {
+    move_bottom(quotients, from, to - 1, bottom)
+    ramps.shear_term(moved, 0, ramp, 1 - bottom, 0, to - 1)
+  }
+}

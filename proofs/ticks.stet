@@ -139,3 +139,39 @@ proof fn sum_in_ticks(line: Line, quotients: Quotients, from: Int, to: Int) {
     ramp_term(quotients, to - 1)
   }
 }
+
+proof fn count_in_ticks(
+  line: Line,
+  quotients: Quotients,
+  from: Int,
+  to: Int,
+  bottom: Int,
+  counts_on: Bool,
+) {
+  require line.has_quotients(quotients, Int(line.excess() == 0 and not counts_on))
+  decreases to - from
+  claim line.exact_count(from, to, bottom, counts_on) == quotients.exact_count(from, to, bottom)
+
+  if from < to {
+    count_in_ticks(line, quotients, from, to - 1, bottom, counts_on)
+    top_of_column(line, quotients, to - 1, counts_on)
+  }
+}
+
+proof fn top_of_column(line: Line, quotients: Quotients, x: Int, counts_on: Bool) {
+  spec lower_by = Int(line.excess() == 0 and not counts_on)
+
+  require line.has_quotients(quotients, lower_by)
+
+  claim quotients.term(x)
+    == line.exact_term(x) - Int(line.exact_remainder(x) == 0 and not counts_on)
+
+  split_value(line, x)
+  (numerator, divisor) = (quotients.exact_numerator(x), quotients.divisor)
+  prove (line.exact_remainder(x) == 0) == (line.ticks_at(x) == 0 and line.excess() == 0)
+  if line.ticks_at(x) < lower_by {
+    quotient_is_unique(numerator, divisor, line.exact_term(x) - 1, divisor - 1)
+  } else {
+    quotient_is_unique(numerator, divisor, line.exact_term(x), line.ticks_at(x) - lower_by)
+  }
+}
