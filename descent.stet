@@ -7,8 +7,7 @@
 
 part proofs/descent
 
-import ./division { Flip, divide, divide_nearest, is_narrow }
-import ./stairs { bits }
+import ./division { Flip, bits, divide, divide_nearest, is_narrow }
 
 // The value at i is `(step * i + start) % divisor`, for i in `0..=last`.
 pub data Cycle { last: Int, step: Int, start: Int, divisor: Int }
@@ -23,6 +22,7 @@ pub inline fn Cycle.lowest(self) -> Low {
   claim 0 <= result.at <= @last and result.value == @value(result.at)
   claim every i in 0..result.at { @value(i) > result.value }
   claim every i in 0..=@last { @value(i) >= result.value }
+  claim divide_nearest.calls.size <= bits(@divisor)
   claim never panics
 
   (walk, low) = @descend(0, may_stay: true)
@@ -40,6 +40,7 @@ pub inline fn Cycle.first_at_most(self, target: Int) -> Int? {
   require target >= 0
   claim if result is some(at) { 0 <= at <= @last and @value(at) <= target }
   claim every i in 0..(result else @last + 1) { @value(i) > target }
+  claim divide_nearest.calls.size <= bits(@divisor)
   claim never panics
 
   if @start <= target { return 0 }
@@ -60,6 +61,7 @@ inline fn Cycle.descend(self, target: Int, may_stay: Bool) -> (Walk, Low) {
   claim result.0.follows(self) and result.0.has_passed(self, target, may_stay)
   claim result.0.has_next(self, result.1, may_stay)
   claim result.0.step == 0 or result.1.value <= target or result.1.at > result.0.room
+  claim divide_nearest.calls.size <= bits(@step)
 
   // To rise by more than half the divisor is to fall by the rest of it.
   drop = @divisor - @step
@@ -74,10 +76,9 @@ inline fn Cycle.descend(self, target: Int, may_stay: Bool) -> (Walk, Low) {
   }
 
   proof first_walk_follows(self, walk)
-  spec var turns = 0
   while walk.step > 0 and not is_narrow(walk.divisor) {
     // There's at most one turn for each binary digit of the step.
-    invariant turns + bits(walk.step) <= bits(@step)
+    invariant divide_nearest.calls.size + bits(walk.step) <= bits(@step)
     invariant walk.follows(self) and walk.has_passed(self, target, may_stay)
 
     low = walk.next_low(may_stay, narrowly: false)
@@ -86,11 +87,10 @@ inline fn Cycle.descend(self, target: Int, may_stay: Bool) -> (Walk, Low) {
     spec before = walk
     walk.turn(low, narrowly: false)
     proof turn_follows(self, before, low, walk, target, may_stay)
-    spec turns += 1
   }
 
   while walk.step > 0 {
-    invariant turns + bits(walk.step) <= bits(@step)
+    invariant divide_nearest.calls.size + bits(walk.step) <= bits(@step)
     invariant walk.follows(self) and walk.has_passed(self, target, may_stay)
     invariant walk.step == 0 or is_narrow(walk.divisor)
 
@@ -100,7 +100,6 @@ inline fn Cycle.descend(self, target: Int, may_stay: Bool) -> (Walk, Low) {
     spec before = walk
     walk.turn(low, narrowly: true)
     proof turn_follows(self, before, low, walk, target, may_stay)
-    spec turns += 1
   }
 
   proof no_step_stays(self, walk)

@@ -150,6 +150,7 @@ pub inline fn floor_divide_small(n: i128, divisor: Int) -> (Small, Int)? {
 pub inline fn gcd(a: Int, b: Int) -> Int {
   require a > 0, b > 0
   claim result == a.gcd(b)
+  claim odd_part.calls.size <= 2 * bits(min(a, b))
   claim never panics
 
   small = u64(min(a, b))
@@ -166,6 +167,7 @@ pub inline fn gcd(a: Int, b: Int) -> Int {
   while x != y {
     invariant x % 2 == 1 and y % 2 == 1
     invariant plain_gcd(x, y) * (1 << twos) == plain_gcd(a, b)
+    invariant odd_part.calls.size + bits(x) + bits(y) <= 2 * bits(small) + 2
     decreases x + y
 
     spec gap = u64(max(x, y) - min(x, y))
@@ -188,4 +190,17 @@ inline fn odd_part(n: u64) -> u64 {
 pub proof fn quotient_is_unique(n: Int, divisor: Int, quotient: Int, remainder: Int) {
   require n == quotient * divisor + remainder, 0 <= remainder < divisor
   claim n.floor_div(divisor) == quotient and n.floor_mod(divisor) == remainder
+}
+
+// The number of binary digits in n.
+pub spec fn bits(n: Int) -> Int {
+  claim result >= 0
+
+  if n <= 0 { 0 } else { bits(n / 2) + 1 }
+}
+
+proof fn fewer_bits(a: Int, b: Int) {
+  about bits(a), bits(b)
+  claim if a <= b { bits(a) <= bits(b) }
+  claim if 2 * a <= b and b > 0 { bits(a) < bits(b) }
 }

@@ -5,7 +5,7 @@
 
 part proofs/moments
 
-import ./division { is_narrow }
+import ./division { bits, divide_nearest, is_narrow }
 import ./proofs/ramps
 import ./stairs {
   Sliver, Stairs, area_fits, last_turn_ends_area, one_rise_fits, sliver_shape, treads_fit,
@@ -31,6 +31,7 @@ pub inline fn Moments.of(stairs: Stairs) -> Moments {
   claim result.area == stairs.exact_area() and result.moment == stairs.exact_moment()
   claim is_within(result.area, 7 * stairs.width)
   claim is_within(result.moment, (448 << 59) * (stairs.width + 2))
+  claim divide_nearest.calls.size <= bits(stairs.divisor)
   claim never panics
 
   var weight = Weight {

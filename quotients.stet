@@ -4,7 +4,10 @@
 part proofs/quotients
 
 import ./descent { Cycle, Low }
-import ./division { Small, floor_divide, floor_divide_small, floor_divide_wide, quotient_is_unique }
+import ./division {
+  Small, bits, divide_nearest, floor_divide, floor_divide_small, floor_divide_wide,
+  quotient_is_unique,
+}
 import ./moments { max_wide_count, product_within }
 import ./proofs/ramps { Ramp }
 import ./runs { Count, LargeRun, SmallRun, max_weighted_count }
@@ -52,6 +55,7 @@ pub inline fn Quotients.divide_at(self, x: Int) -> (i128, Int) {
 
 pub fn Quotients.sum(self, from: Int, to: Int) -> Wide {
   claim result.value() == @ramp().sum(from, to)
+  claim Quotients.large_run.calls.size <= 16 and divide_nearest.calls.size <= 16 * bits(@divisor)
   claim never panics
   claim terminates
 
@@ -62,6 +66,7 @@ pub fn Quotients.sum(self, from: Int, to: Int) -> Wide {
 
 pub fn Quotients.weighted_sum(self, from: Int, to: Int) -> Wide {
   claim result.value() == @ramp().weighted_sum(from, to)
+  claim Quotients.large_run.calls.size <= 32 and divide_nearest.calls.size <= 32 * bits(@divisor)
   claim never panics
   claim terminates
 
@@ -78,12 +83,15 @@ spec fn pieces(from: Int, to: Int, size: Count) -> Int { max(to - from, 0).ceil_
 
 fn Quotients.large_sum(self, from: Int, to: Int) -> Wide {
   claim result.value() == @ramp().sum(from, to)
+  claim Quotients.large_run.calls.size <= 16 and divide_nearest.calls.size <= 16 * bits(@divisor)
   claim never panics
 
   var total = Wide.of(0), at = from
   while at < to {
     invariant from <= at <= max(from, to) and total.value() == @ramp().sum(from, at)
-    decreases pieces(at, to, max_count)  // No run has more than 16.
+    invariant Quotients.large_run.calls.size + pieces(at, to, max_count) <= 16
+    invariant divide_nearest.calls.size <= Quotients.large_run.calls.size * bits(@divisor)
+    decreases pieces(at, to, max_count)
 
     run = @large_run(at, to, max_count)
     proof add_piece(self, from, at, run.count, run.stairs)
@@ -96,12 +104,15 @@ fn Quotients.large_sum(self, from: Int, to: Int) -> Wide {
 
 fn Quotients.large_weighted_sum(self, from: Int, to: Int) -> Wide {
   claim result.value() == @ramp().weighted_sum(from, to)
+  claim Quotients.large_run.calls.size <= 32 and divide_nearest.calls.size <= 32 * bits(@divisor)
   claim never panics
 
   var total = Wide.of(0), at = from
   while at < to {
     invariant from <= at <= max(from, to) and total.value() == @ramp().weighted_sum(from, at)
-    decreases pieces(at, to, max_wide_count)  // No run has more than 32.
+    invariant Quotients.large_run.calls.size + pieces(at, to, max_wide_count) <= 32
+    invariant divide_nearest.calls.size <= Quotients.large_run.calls.size * bits(@divisor)
+    decreases pieces(at, to, max_wide_count)
 
     run = @large_run(at, to, max_weighted_count(@divisor))
     proof add_piece(self, from, at, run.count, run.stairs)

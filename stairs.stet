@@ -13,7 +13,7 @@
 
 part proofs/stairs
 
-import ./division { Flip, Nearest, divide, divide_nearest, is_narrow }
+import ./division { Flip, Nearest, bits, divide, divide_nearest, is_narrow }
 import ./proofs/ramps { Ramp }
 
 // A longer run is added up in pieces, so that a turn's numbers fit in Ints.
@@ -83,6 +83,7 @@ pub inline fn Stairs.new(
 
 // Returns twice the sum of the terms' heights above the chord.
 pub inline fn Stairs.area(self) -> Int {
+  claim divide_nearest.calls.size <= bits(@divisor)
   claim result == @exact_area() and -7 * @width <= result <= 7 * @width
   claim never panics
 
@@ -119,25 +120,22 @@ pub inline fn Stairs.turn_until_even(self, visit: fn(Sliver)) -> Stairs {
   require @is_reduced()
 
   var stairs = self
-  spec var turns = 0
   while not is_narrow(stairs.divisor) {
     // There's at most one turn for each binary digit of the step.
-    invariant turns + bits(stairs.step) <= bits(@step)
+    invariant divide_nearest.calls.size + bits(stairs.step) <= bits(@step)
     invariant stairs.is_reduced()  // The next loop starts from this.
 
     if stairs.is_even() { return stairs }
-    spec turns += 1
     visit(stairs.turn(narrowly: false))
   }
 
   while not stairs.is_even() {
     // The same bound covers both loops together.
-    invariant turns + bits(stairs.step) <= bits(@step)
+    invariant divide_nearest.calls.size + bits(stairs.step) <= bits(@step)
 
     // This takes the guards off the narrow divisions.
     invariant stairs.is_reduced() and is_narrow(stairs.divisor)
 
-    spec turns += 1
     visit(stairs.turn(narrowly: true))
   }
 
@@ -215,17 +213,4 @@ pub inline fn Stairs.last_turn(self) -> Sliver {
     flip: Flip.off(),
     rest: proof_only(self),
   }
-}
-
-// The number of binary digits in n.
-pub spec fn bits(n: Int) -> Int {
-  claim result >= 0
-
-  if n <= 0 { 0 } else { bits(n / 2) + 1 }
-}
-
-proof fn fewer_bits(a: Int, b: Int) {
-  about bits(a), bits(b)
-  claim if a <= b { bits(a) <= bits(b) }
-  claim if 2 * a <= b and b > 0 { bits(a) < bits(b) }
 }
