@@ -48,6 +48,8 @@ pub inline fn Flip.keep(self, n: Int) -> Int {
 
 // If it's set, this counts a remainder down from the top. That turns n's into that of `-1 - n`.
 pub inline fn Flip.mirror(self, remainder: Int, divisor: Int) -> Int {
+  proved require 0 <= remainder < divisor
+
   mirrored = divisor - 1 - remainder
   if @is_set() { mirrored } else { remainder }
 }
@@ -55,9 +57,10 @@ pub inline fn Flip.mirror(self, remainder: Int, divisor: Int) -> Int {
 // A processor divides numbers of 32 bits nearly twice as fast.
 pub inline fn is_narrow(n: Int) -> Bool { n < 1 << 32 }
 
-// Returns the quotient and the remainder of a number that isn't negative. To divide `narrowly`,
-// both numbers have to be narrow.
+// Returns the quotient and the remainder of a number that isn't negative.
 pub inline fn divide(n: Int, divisor: Int, narrowly: Bool = false) -> (Int, Int) {
+  proved require n >= 0 and divisor > 0
+  proved require not narrowly or (is_narrow(n) and is_narrow(divisor))
   claim result.0 >= 0 and 0 <= result.1 < divisor
   claim result.0 * divisor + result.1 == n
 

@@ -6,6 +6,9 @@
 
 pub module
 
+// This holds a call that's added later to the same standard, even if it has no claims.
+must only panic explicitly
+
 part proofs/ticks
 
 import ./division { bits, divide, floor_divide_wide, gcd, quotient_is_unique }

@@ -21,7 +21,7 @@ pub type Quotients { pub readonly rate: Int, pub readonly shift: i128, pub reado
   claim -(1 << 126) < @shift < 1 << 126
 
 pub inline fn Quotients.new(rate: Int, shift: i128, divisor: Int) -> Quotients {
-  proved require -(1 << 126) < shift < 1 << 126
+  proved require -(1 << 126) < shift < 1 << 126 and divisor > 0
 
   Quotients { rate, shift, divisor }
 }
@@ -149,8 +149,7 @@ inline fn Quotients.small_reach(self, bottom: Int) -> Small? {
 
   if @rate == 0 or @rate == Int.min_value() { return none }
   (reach, _left) = try floor_divide_small(@margin(bottom), @rate.abs())
-  proof quotient_is_unique(@exact_margin(bottom), max(@rate, -@rate), reach, _left)
-  proof product_within(reach, 1 << 61, max(@rate, -@rate), 1 << 63)
+  proof reach_is_exact(self, bottom, @rate.abs(), reach, _left)
   reach
 }
 

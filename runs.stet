@@ -136,12 +136,20 @@ pub inline fn LargeRun.weighted_sum(self) -> Wide {
 
   moments = Moments.of(@stairs)
   sum = @sum_with(moments.area)
-  moment = Wide.product(@rise, full_product(2 * @count, @count + 1)).add(Wide.of(moments.moment))
   proof {
     product_within(sum.value(), 1 << 188, @from, 1 << 63)
     product_within(sum.value(), 1 << 188, @count - 1, max_count)
     product_within(@rise, 1 << 127, 2 * @count * (@count + 1), 1 << 122)
   }
 
-  sum.mul(@from).add(sum.mul(@count - 1).mul(12).add(moment).floor_div(24))
+  chord = Wide.product(@rise, full_product(2 * @count, @count + 1))
+  prove is_within(chord.value(), 1 << 249)
+  moment = chord.add(Wide.of(moments.moment))
+  to_middle = sum.mul(@count - 1).mul(12)
+  prove is_within(moment.value(), 1 << 250) and is_within(to_middle.value(), 1 << 252)
+  rest = to_middle.add(moment).floor_div(24)
+  prove is_within(rest.value(), 1 << 250)
+  at_start = sum.mul(@from)
+  prove is_within(at_start.value(), 1 << 251)
+  at_start.add(rest)
 }

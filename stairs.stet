@@ -93,7 +93,7 @@ pub inline fn Stairs.area(self) -> Int {
     invariant @has_area_left(area, rest)
 
     proof turn_keeps_area(self, area, rest, sliver, sliver.rest)
-    area += sliver.area
+    sliver.add_to(edit area)
     spec rest = sliver.rest
   })
 
@@ -113,6 +113,13 @@ pub data Sliver {
   area: Int,
   flip: Flip,
   rest: ProofOnly<Stairs>,
+}
+
+// A proof finds that this fits only if it's outside the closure that calls it.
+inline fn Sliver.add_to(self, edit area: Int) {
+  proved require Int.min_value() <= area + @area <= Int.max_value()
+
+  area += @area
 }
 
 // Returns the stairs that are left for `last_turn`.

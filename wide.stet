@@ -117,8 +117,10 @@ pub inline fn Wide.add(self, other: Wide) -> Wide {
   bottom = i128(@bottom) + other.bottom
   lower = i128(@lower) + other.lower + (bottom >> 64)
   upper = i128(@upper) + other.upper + (lower >> 64)
+  top = i128(@top) + other.top + (upper >> 64)
+  prove top == (@value() + other.value()).floor_div(1 << 192)
   Wide {
-    top: Int(i128(@top) + other.top + (upper >> 64)),
+    top: Int.of(top) else panic("the sum doesn't fit a Wide"),
     upper: low_word(upper),
     lower: low_word(lower),
     bottom: low_word(bottom),
@@ -144,7 +146,7 @@ pub inline fn Wide.mul(self, factor: Int) -> Wide {
   lower = multiply_add(factor, @lower, high_word(bottom))
   upper = multiply_add(factor, @upper, high_word(lower))
   Wide {
-    top: Int(i128(factor) * @top + (upper >> 64)),
+    top: Int.of(i128(factor) * @top + (upper >> 64)) else panic("the product doesn't fit a Wide"),
     upper: low_word(upper),
     lower: low_word(lower),
     bottom: low_word(bottom),

@@ -177,9 +177,22 @@ proof fn add_piece(quotients: Quotients, from: Int, at: Int, count: Int, stairs:
 spec fn Quotients.exact_margin(self, bottom: Int) -> Int { @shift - bottom * @divisor }
 
 spec fn Quotients.exact_reach(self, bottom: Int) -> Int {
+  opaque
+
   require @rate != 0
 
   @exact_margin(bottom).floor_div(max(@rate, -@rate))
+}
+
+proof fn reach_is_exact(quotients: Quotients, bottom: Int, speed: Int, reach: Small, left: Int) {
+  require speed == max(quotients.rate, -quotients.rate), 0 <= left < speed
+  require reach * speed + left == quotients.exact_margin(bottom)
+  claim reach == quotients.exact_reach(bottom)
+  claim -(1 << 125) <= quotients.exact_margin(bottom) <= 1 << 125
+
+  unfold quotients.exact_reach(bottom)
+  quotient_is_unique(quotients.exact_margin(bottom), speed, reach, left)
+  product_within(reach, 1 << 61, speed, 1 << 63)
 }
 
 // `start..end` is the part of the run whose terms reach the bottom.
