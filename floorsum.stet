@@ -63,19 +63,19 @@ pub spec fn Line.is_remainder_at(self, x: Int, remainder: Remainder) -> Bool {
     and remainder.denominator * @slope.denominator.gcd(@offset.denominator) == @exact_denominator()
 }
 
-spec fn Line.exact_sum(self, from: Int, to: Int) -> Int {
+pub spec fn Line.exact_sum(self, from: Int, to: Int) -> Int {
   var total = 0
   for x in from..to { total += @exact_term(x) }
   total
 }
 
-spec fn Line.exact_weighted_sum(self, from: Int, to: Int) -> Int {
+pub spec fn Line.exact_weighted_sum(self, from: Int, to: Int) -> Int {
   var total = 0
   for x in from..to { total += x * @exact_term(x) }
   total
 }
 
-spec fn Line.exact_count(self, from: Int, to: Int, bottom: Int, counts_on: Bool) -> Int {
+pub spec fn Line.exact_count(self, from: Int, to: Int, bottom: Int, counts_on: Bool) -> Int {
   var total = 0
   for x in from..to {
     is_left_out = @exact_remainder(x) == 0 and not counts_on
@@ -85,7 +85,7 @@ spec fn Line.exact_count(self, from: Int, to: Int, bottom: Int, counts_on: Bool)
   total
 }
 
-spec fn Line.has_remainder_between(self, x: Int, low: Fraction, high: Fraction) -> Bool {
+pub spec fn Line.has_remainder_between(self, x: Int, low: Fraction, high: Fraction) -> Bool {
   low.numerator * @exact_denominator() <= @exact_remainder(x) * low.denominator
     and @exact_remainder(x) * high.denominator <= high.numerator * @exact_denominator()
 }

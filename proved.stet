@@ -1,0 +1,121 @@
+// What a caller who bills or schedules by these answers relies on. Each law is stated without the
+// definitions that the calls' own claims use, so a slip in one of those would show up here.
+
+import ./floorsum { Fraction, Line, Remainder }
+
+// A term is never more than the line's value, and with its remainder it makes up all of that.
+pub proof fn rounding_loses_nothing(line: Line, x: Int) {
+  spec (slope, offset) = (line.slope, line.offset)
+  spec (term, left) = (line.term(x), line.remainder(x))
+  claim 0 <= left.numerator < left.denominator
+  claim (term * left.denominator + left.numerator) * slope.denominator * offset.denominator
+    == (slope.numerator * x * offset.denominator + offset.numerator * slope.denominator)
+      * left.denominator
+}
+
+// A run of one x has just that term, and an empty run has none.
+pub proof fn short_runs(line: Line, x: Int, earlier: Int) {
+  require Int.min_value() <= earlier <= x < Int.max_value()
+  claim line.sum(x, x + 1).value() == line.term(x)
+  claim line.weighted_sum(x, x + 1).value() == x * line.term(x)
+  claim line.sum(x, earlier).value() == 0 and line.weighted_sum(x, earlier).value() == 0
+}
+
+// However a run is cut in two, no term is lost or charged twice.
+pub proof fn parts_add_up(line: Line, from: Int, cut: Int, to: Int, bottom: Int) {
+  require from <= cut <= to
+  claim line.sum(from, to).value() == line.sum(from, cut).value() + line.sum(cut, to).value()
+  claim line.weighted_sum(from, to).value()
+    == line.weighted_sum(from, cut).value() + line.weighted_sum(cut, to).value()
+  claim line.count_on_or_under(from, to, bottom).value()
+    == line.count_on_or_under(from, cut, bottom).value()
+      + line.count_on_or_under(cut, to, bottom).value()
+  claim line.count_under(from, to, bottom).value()
+    == line.count_under(from, cut, bottom).value() + line.count_under(cut, to, bottom).value()
+
+  exact_parts_add_up(line, from, cut, to, bottom, true)
+  exact_parts_add_up(line, from, cut, to, bottom, false)
+}
+
+proof fn exact_parts_add_up(
+  line: Line,
+  from: Int,
+  cut: Int,
+  to: Int,
+  bottom: Int,
+  counts_on: Bool,
+) {
+  require from <= cut <= to
+  decreases to - cut
+  claim line.exact_sum(from, to) == line.exact_sum(from, cut) + line.exact_sum(cut, to)
+  claim line.exact_weighted_sum(from, to)
+    == line.exact_weighted_sum(from, cut) + line.exact_weighted_sum(cut, to)
+  claim line.exact_count(from, to, bottom, counts_on)
+    == line.exact_count(from, cut, bottom, counts_on) + line.exact_count(cut, to, bottom, counts_on)
+
+  if cut < to {
+    exact_parts_add_up(line, from, cut, to - 1, bottom, counts_on)
+  }
+}
+
+// A column's count is never negative, and reaches up to a grid point exactly when that point is on
+// or under the line, or strictly under it.
+pub proof fn counts_are_of_points(line: Line, x: Int, y: Int, bottom: Int) {
+  require Int.min_value() <= x < Int.max_value(), y >= bottom
+
+  spec (slope, offset) = (line.slope, line.offset)
+  spec point = y * slope.denominator * offset.denominator
+  spec value = slope.numerator * x * offset.denominator + offset.numerator * slope.denominator
+  spec on_or_under = line.count_on_or_under(x, x + 1, bottom).value()
+  spec under = line.count_under(x, x + 1, bottom).value()
+  claim 0 <= under <= on_or_under
+  claim (y - bottom < on_or_under) == (point <= value)
+  claim (y - bottom < under) == (point < value)
+
+  (term, left) = (line.exact_term(x), line.exact_remainder(x))
+  prove on_or_under == max(term - bottom + 1, 0)
+  prove under == max(term - Int(left == 0) - bottom + 1, 0)
+  point_and_value(y, term, left, line.exact_denominator())
+}
+
+proof fn point_and_value(y: Int, term: Int, left: Int, denominator: Int) {
+  require 0 <= left < denominator
+  claim (y <= term) == (y * denominator <= term * denominator + left)
+  claim (y <= term - Int(left == 0)) == (y * denominator < term * denominator + left)
+}
+
+// If the remainder at any x in the run is in the range, a search reports that x or an earlier one,
+// whose remainder is in the range too.
+pub proof fn no_match_is_missed(
+  line: Line,
+  from: Int,
+  to: Int,
+  low: Fraction,
+  high: Fraction,
+  x: Int,
+) {
+  require from <= x < to, Int.min_value() <= x <= Int.max_value()
+
+  spec first = line.first_remainder_between(from, to, low, high)
+  claim if is_between(line.remainder(x), low, high) { first is some(at) and at <= x }
+  claim if first == x { is_between(line.remainder(x), low, high) }
+
+  compare_alike(line, x, line.remainder(x), low)
+  compare_alike(line, x, line.remainder(x), high)
+}
+
+spec fn is_between(left: Remainder, low: Fraction, high: Fraction) -> Bool {
+  low.numerator * left.denominator <= left.numerator * low.denominator
+    and left.numerator * high.denominator <= high.numerator * left.denominator
+}
+
+proof fn compare_alike(line: Line, x: Int, left: Remainder, limit: Fraction) {
+  require line.is_remainder_at(x, left), left.denominator > 0
+
+  spec gap = left.numerator * limit.denominator - limit.numerator * left.denominator
+  spec exact =
+    line.exact_remainder(x) * limit.denominator - limit.numerator * line.exact_denominator()
+  claim (gap < 0) == (exact < 0) and (gap > 0) == (exact > 0)
+
+  prove gap * line.exact_denominator() == exact * left.denominator
+}
