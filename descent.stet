@@ -75,7 +75,6 @@ inline fn Cycle.descend(self, target: Int, may_stay: Bool) -> (Walk, Low) {
     wrap: 0,
   }
 
-  proof first_walk_follows(self, walk)
   while walk.step > 0 and not is_narrow(walk.divisor) {
     // There's at most one turn for each binary digit of the step.
     invariant divide_nearest.calls.size + bits(walk.step) <= bits(@step)
@@ -95,7 +94,7 @@ inline fn Cycle.descend(self, target: Int, may_stay: Bool) -> (Walk, Low) {
     invariant walk.step == 0 or is_narrow(walk.divisor)
 
     low = walk.next_low(may_stay, narrowly: true)
-    proof next_low_is_next(self, walk, low, may_stay)
+    proof next_low_is_next(self, walk, low, may_stay)  // As in the loop above.
     if low.value <= target or low.at > walk.room { return (walk, low) }
     spec before = walk
     walk.turn(low, narrowly: true)

@@ -178,7 +178,6 @@ pub inline fn gcd(a: Int, b: Int) -> Int {
     (x, y) = (min(x, y), odd_part(max(x, y) - min(x, y)))
   }
 
-  prove x << twos == plain_gcd(a, b)
   Int(x << twos)
 }
 

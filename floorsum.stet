@@ -139,7 +139,6 @@ inline fn Line.remainder_of(self, ticks: Int) -> Remainder {
   (part, _) = divide(@in_ticks(@offset).excess, common)
   proof factor_divides_excess(self, common)
   prove per_tick * common == @offset.denominator and part * common == @excess()
-  proof scale_remainder(self, ticks, common, per_tick, part)
   Remainder {
     numerator: full_product(ticks, per_tick) + part,
     denominator: full_product(@slope.denominator, per_tick),

@@ -73,7 +73,6 @@ pub proof fn counts_are_of_points(line: Line, x: Int, y: Int, bottom: Int) {
   claim (y - bottom < under) == (point < value)
 
   (term, left) = (line.exact_term(x), line.exact_remainder(x))
-  prove on_or_under == max(term - bottom + 1, 0)
   prove under == max(term - Int(left == 0) - bottom + 1, 0)
   point_and_value(y, term, left, line.exact_denominator())
 }
@@ -99,23 +98,9 @@ pub proof fn no_match_is_missed(
   spec first = line.first_remainder_between(from, to, low, high)
   claim if is_between(line.remainder(x), low, high) { first is some(at) and at <= x }
   claim if first == x { is_between(line.remainder(x), low, high) }
-
-  compare_alike(line, x, line.remainder(x), low)
-  compare_alike(line, x, line.remainder(x), high)
 }
 
 spec fn is_between(left: Remainder, low: Fraction, high: Fraction) -> Bool {
   low.numerator * left.denominator <= left.numerator * low.denominator
     and left.numerator * high.denominator <= high.numerator * left.denominator
-}
-
-proof fn compare_alike(line: Line, x: Int, left: Remainder, limit: Fraction) {
-  require line.is_remainder_at(x, left), left.denominator > 0
-
-  spec gap = left.numerator * limit.denominator - limit.numerator * left.denominator
-  spec exact =
-    line.exact_remainder(x) * limit.denominator - limit.numerator * line.exact_denominator()
-  claim (gap < 0) == (exact < 0) and (gap > 0) == (exact > 0)
-
-  prove gap * line.exact_denominator() == exact * left.denominator
 }

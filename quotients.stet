@@ -117,7 +117,6 @@ fn Quotients.large_weighted_sum(self, from: Int, to: Int) -> Wide {
     run = @large_run(at, to, max_weighted_count(@divisor))
     proof add_piece(self, from, at, run.count, run.stairs)
     piece = run.weighted_sum()
-    prove total.value() + piece.value() == @ramp().weighted_sum(from, at + run.count)
     total = total.add(piece)
     at += run.count
   }

@@ -59,7 +59,6 @@ pub inline fn SmallRun.weighted_sum(self) -> i128? {
     return none
   }
 
-  prove is_within(@from, reach + 1) and @count <= reach by bits
   prove is_within(@first, size) and is_within(@last, size) by bits
   proof product_of_widths(reach, size, @count)
   proof chord_fits(self, reach, size)

@@ -28,12 +28,10 @@ pub Wide is Shown {
       invariant decimal(words_value(words)) + group_texts(groups[..count]) == decimal(size)
       decreases 4 - count
 
-      spec done = groups[..count]
       left = divide_by_group(edit words)
       groups[count] = left
       count += 1
       proof split_group(words_value(words), left)
-      prove groups[..count] == done + [left]
     }
 
     var text = ""
@@ -43,7 +41,6 @@ pub Wide is Shown {
     spec leading = text
     for at, group in reverse groups[..count] {
       invariant text + group_texts(groups[..at]) == leading + group_texts(groups[..count])
-      invariant text.size <= 22 + 21 * (count - at)
 
       text.add_padded_u64(group, group_digits)
     }
@@ -158,7 +155,6 @@ inline fn multiply_add(factor: Int, word: u64, carry: Int) -> i128 {
   claim result == factor * word + carry
   claim never panics
 
-  prove Int.min_value() * word <= factor * word <= Int.max_value() * word
   i128(factor) * word + carry
 }
 

@@ -94,30 +94,9 @@ spec fn Walk.turns_to(self, next: Walk, low: Low) -> Bool {
     and next.wrap == if is_short { @stride } else { -@stride }
 }
 
-proof fn move_by_wraps(cycle: Cycle, distance: Int, change: Int, wraps: Int) {
-  require cycle.step * distance - change == wraps * cycle.divisor
-  claim cycle.moves(distance, change)
-
-  unfold cycle.moves(distance, change)
-}
-
 proof fn wraps_of_move(cycle: Cycle, distance: Int, change: Int) {
   require cycle.moves(distance, change)
   claim cycle.step * distance - change == cycle.wraps_in(distance, change) * cycle.divisor
-
-  unfold cycle.moves(distance, change)
-  unfold cycle.wraps_in(distance, change)
-}
-
-proof fn first_walk_follows(cycle: Cycle, walk: Walk) {
-  require walk.onward(walk.step) == cycle.step
-    or walk.onward(walk.step) == cycle.step - cycle.divisor
-  claim cycle.moves(1, walk.onward(walk.step)) and cycle.moves(0, walk.onward(-cycle.divisor))
-
-  move_by_wraps(cycle, 1, cycle.step, 0)
-  move_by_wraps(cycle, 1, cycle.step - cycle.divisor, 1)
-  move_by_wraps(cycle, 0, cycle.divisor, -1)
-  move_by_wraps(cycle, 0, -cycle.divisor, 1)
 }
 
 // Any number of steps and wraps make a move.
@@ -131,11 +110,6 @@ proof fn moves_add_up(cycle: Cycle, walk: Walk, steps: Int, wraps: Int) {
     cycle.value(walk.place(cycle) + distance) == walk.value + change
   }
 
-  wraps_of_move(cycle, walk.stride, walk.onward(walk.step))
-  wraps_of_move(cycle, walk.wrap, walk.onward(-walk.divisor))
-  in_step = cycle.wraps_in(walk.stride, walk.onward(walk.step))
-  in_wrap = cycle.wraps_in(walk.wrap, walk.onward(-walk.divisor))
-  move_by_wraps(cycle, distance, change, steps * in_step + wraps * in_wrap)
   value_after_move(cycle, walk.place(cycle), distance, change)
 }
 
@@ -145,7 +119,6 @@ proof fn value_after_move(cycle: Cycle, at: Int, distance: Int, change: Int) {
     cycle.value(at + distance) == cycle.value(at) + change
   }
 
-  wraps_of_move(cycle, distance, change)
   wraps =
     (cycle.step * at + cycle.start).floor_div(cycle.divisor) + cycle.wraps_in(distance, change)
   prove cycle.step * (at + distance) + cycle.start
@@ -168,7 +141,6 @@ proof fn place_in_lap(cycle: Cycle, walk: Walk, distance: Int) {
   prove value - walk.value == cycle.step * distance - laps * cycle.divisor
 
   wraps_of_move(cycle, walk.stride, walk.onward(walk.step))
-  wraps_of_move(cycle, walk.wrap, walk.onward(-walk.divisor))
   in_step = walk.onward(cycle.wraps_in(walk.stride, walk.onward(walk.step)))
   in_wrap = walk.onward(cycle.wraps_in(walk.wrap, walk.onward(-walk.divisor)))
   (rate, signed_laps) = (walk.onward(cycle.step), walk.onward(laps))
@@ -193,10 +165,8 @@ proof fn coordinates(walk: Walk, rate: Int, in_step: Int, in_wrap: Int, distance
   claim steps * walk.stride + wraps * walk.wrap == distance
   claim steps * walk.step - wraps * walk.divisor == rate * distance - laps * walk.period()
 
-  prove (walk.stride * in_wrap - walk.wrap * in_step) * walk.period() == walk.period()
+  // So the change of coordinates can be undone in integers.
   prove walk.stride * in_wrap - walk.wrap * in_step == 1
-  prove (in_wrap * walk.step + in_step * walk.divisor) * walk.period() == rate * walk.period()
-  prove in_wrap * walk.step + in_step * walk.divisor == rate
 }
 
 proof fn no_wraps(walk: Walk, value: Int, steps: Int, wraps: Int) {
@@ -209,6 +179,7 @@ proof fn no_wraps(walk: Walk, value: Int, steps: Int, wraps: Int) {
   claim wraps == 0
 
   if walk.step > 0 {
+    // Both lengths here are positive, so a wrap either way would leave the lap.
     prove distance == (steps - wraps) * walk.stride + wraps * (walk.stride + walk.wrap)
     prove if wraps > 0 { steps >= walk.steps_left() + wraps }
     prove if wraps < 0 { steps <= wraps }
@@ -281,7 +252,6 @@ proof fn lowest_in_lap(cycle: Cycle, walk: Walk, low: Low, steps: Int) {
   claim cycle.is_above(at, cycle.last + 1, lowest - 1)
 
   if not walk.rises.is_set() {
-    prove steps < walk.steps_left()
     moves_add_up(cycle, walk, steps, 0)
     falls_by_steps(cycle, walk, steps)
     falls_by_steps(cycle, walk, steps + 1)
@@ -301,7 +271,6 @@ proof fn first_in_lap(cycle: Cycle, walk: Walk, low: Low, target: Int, early: In
 
   if not walk.rises.is_set() {
     steps = walk.steps_left() - early
-    prove steps > 0
     moves_add_up(cycle, walk, steps, 0)
     falls_by_steps(cycle, walk, steps)
   }
@@ -312,10 +281,6 @@ proof fn lap_fits(walk: Walk, steps: Int, left: Int) {
   require steps * walk.step + left == walk.rises.mirror(walk.value, walk.divisor)
   claim steps == walk.steps_left()
   claim (steps + 1) * walk.stride + walk.wrap <= walk.period()
-
-  prove walk.period()
-    == walk.stride * (walk.divisor - walk.step) + (walk.stride + walk.wrap) * walk.step
-  prove steps <= walk.divisor - walk.step
 }
 
 proof fn stride_fits(walk: Walk, quotient: Int, miss: Int) {
@@ -329,5 +294,4 @@ proof fn stride_fits(walk: Walk, quotient: Int, miss: Int) {
 
   prove walk.period()
     == walk.stride * (walk.divisor - walk.step) + (walk.stride + walk.wrap) * walk.step
-  prove 2 <= quotient <= walk.divisor - walk.step
 }

@@ -28,8 +28,6 @@ proof fn plain_gcd_is_standard(a: Int, b: Int) {
   claim plain_gcd(a, b) == a.gcd(b)
 
   gcd_divides_both(a, b)
-  common_divisor_divides_gcd(a, b, a.gcd(b))
-  prove a.gcd(b) % plain_gcd(a, b) == 0
 }
 
 proof fn gcd_divides_both(a: Int, b: Int) {
@@ -41,24 +39,12 @@ proof fn gcd_divides_both(a: Int, b: Int) {
   if a < b { gcd_divides_both(a, b - a) }
 }
 
-proof fn common_divisor_divides_gcd(a: Int, b: Int, divisor: Int) {
-  require a > 0, b > 0, divisor > 0, a % divisor == 0, b % divisor == 0
-  decreases a + b
-  claim plain_gcd(a, b) % divisor == 0
-
-  if a > b { common_divisor_divides_gcd(a - b, b, divisor) }
-  if a < b { common_divisor_divides_gcd(a, b - a, divisor) }
-}
-
 proof fn gcd_after_division(large: Int, small: Int) {
   require large > 0, small > 0
   decreases large
   claim plain_gcd(small, small - large % small) == plain_gcd(large, small)
 
-  if large > small {
-    gcd_after_division(large - small, small)
-    prove (large - small) % small == large % small
-  }
+  if large > small { gcd_after_division(large - small, small) }
 }
 
 // Two odd numbers, each times a power of two, share the smaller of those powers.
@@ -96,14 +82,10 @@ proof fn doubling_one(a: Int, odd: Int) {
 
   if a > odd {
     doubling_one(a - odd, odd)
-    prove plain_gcd(2 * a, odd) == plain_gcd(2 * a - odd, odd)
   } else if 2 * a < odd {
     doubling_one(a, odd - 2 * a)
-    prove plain_gcd(a, odd) == plain_gcd(a, odd - a)
   } else if a < odd {
     doubling_one(odd - a, 2 * a - odd)
-    prove plain_gcd(2 * a, odd) == plain_gcd(2 * a - odd, odd)
-    prove plain_gcd(a, odd) == plain_gcd(a, odd - a)
   }
 }
 

@@ -111,7 +111,6 @@ proof fn last_turn_ends_moment(stairs: Stairs, weight: Weight, sliver: Sliver) {
   if stairs.height == 0 {
     ramps.flat_shape(stairs.ramp(), stairs.width)
   } else if stairs.height == 1 {
-    one_rise_fits(stairs)
     ramps.one_rise_shape(stairs.ramp(), stairs.width, stairs.after())
   } else {
     sliver_shape(stairs, sliver)
@@ -173,14 +172,7 @@ proof fn tread_in_run(whole: Stairs, stairs: Stairs, weight: Weight) {
 
   treads_fit(stairs)
   treads = stairs.height - 1
-  prove 2 * scale.pace <= step
   prove step * treads <= scale.pace * (stairs.width - 1)
-  prove (step - scale.lag) * (treads - 1) >= 0
-  prove stairs.flip.signed(weight.across) == scale.pace * stairs.width - scale.lag * stairs.height
-  prove step <= scale.pace * stairs.divisor
-  prove scale.lag * stairs.step <= scale.pace * stairs.step
-  prove 2 * scale.pace * stairs.step <= scale.pace * stairs.divisor
-  prove stairs.short_tread() <= step
 }
 
 // Neither end moves further than the shortest tread.
@@ -195,9 +187,7 @@ proof fn moves_in_tread(stairs: Stairs, weight: Weight, sliver: Sliver) {
   claim is_within(weight.per_row * sliver.stretch, step)
   claim is_within(weight.per_column * sliver.tread, step + pace)
 
-  treads_fit(stairs)
   prove 0 <= pace * stairs.before() <= step and 0 <= pace * stairs.after() <= step
-  prove 0 <= pace * sliver.tread <= step + pace
   product_within(weight.per_row, pace, sliver.stretch, stairs.short_tread())
 }
 
@@ -221,13 +211,11 @@ proof fn turn_keeps_bounds(
   moves_in_tread(stairs, weight, sliver)
   prove grown.pace == scale.pace * sliver.tread - scale.lag
   prove grown.pace == step - scale.lag + if sliver.flip.is_set() { 0 } else { scale.pace }
-  prove grown.lag == sliver.flip.signed(scale.pace)
   prove grown.is_growing()
   prove grown.drift() == 8 * step + 13 * scale.pace - 8 * scale.lag
+
+  // The drift grows by enough to cover this turn's move.
   prove grown.drift() >= scale.drift() + 8 * step
-  prove scale.pace * sliver.tread * stairs.step
-    == scale.pace * (stairs.divisor + sliver.flip.signed(rest.step))
-  prove grown.pace * rest.divisor - grown.lag * rest.step == whole.divisor
 }
 
 spec fn fits(n: Int) -> Bool { is_within(n, Int.max_value()) }
@@ -314,9 +302,6 @@ proof fn sliver_is_thin(stairs: Stairs, sliver: Sliver) {
   claim is_thin(stairs, sliver) and sliver_has_room(sliver)
 
   treads_fit(stairs)
-  area_fits(stairs, sliver)
-  product_within(sliver.height, stairs.height, sliver.stretch, stairs.short_tread())
-  prove is_within(first_lean(sliver), stairs.width - 1 + stairs.short_tread())
 }
 
 proof fn sliver_fits(whole: Stairs, stairs: Stairs, weight: Weight, sliver: Sliver) {
@@ -341,10 +326,6 @@ proof fn width_in_run(whole: Stairs, stairs: Stairs, weight: Weight) {
   claim is_within(8 * weight.per_row * stairs.width, 5 * length)
   claim 2 * size(weight.per_column * stairs.height) <= length + scale.pace
   claim 13 * scale.lag * stairs.height <= 5 * size(weight.per_column * stairs.height)
-
-  product_within(8 * weight.per_row, 5 * scale.pace, stairs.width, stairs.width)
-  prove 0 <= 2 * scale.pace * stairs.height <= length + scale.pace
-  prove 13 * scale.lag * stairs.height <= 5 * scale.pace * stairs.height
 }
 
 proof fn last_sliver_fits(whole: Stairs, stairs: Stairs, weight: Weight, sliver: Sliver) {
@@ -361,8 +342,6 @@ proof fn last_sliver_fits(whole: Stairs, stairs: Stairs, weight: Weight, sliver:
   } else if stairs.height == 1 {
     one_rise_fits(stairs)
     product_within(weight.per_column, pace, sliver.shift, stairs.width - 1)
-  } else {
-    product_within(weight.per_column, pace, sliver.shift, size(stairs.width - 1))
   }
 }
 
@@ -383,8 +362,6 @@ proof fn first_weight(whole: Stairs, weight: Weight, total: Total) {
   require weight.across == whole.flip.signed(whole.width), weight.ends == 0
   require total.area == 0, total.moment == 0, total.corners == whole.flip.signed(-2 * whole.height)
   claim total.has_left(whole, whole, weight)
-
-  unfold total.has_left(whole, whole, weight)
 }
 
 proof fn turn_has_room(
@@ -398,8 +375,6 @@ proof fn turn_has_room(
   require can_weigh(whole), total.has_left(whole, stairs, weight), stairs.turns_to(rest, sliver)
   claim weight.has_room(sliver) and total.has_room(sliver, weight, 0)
 
-  unfold total.has_left(whole, stairs, weight)
-  turn_keeps_area(whole, total.area, stairs, sliver, rest)
   sliver_fits(whole, stairs, weight, sliver)
   heft_is_allowed(whole, stairs, weight, sliver)
 }
@@ -424,7 +399,6 @@ proof fn turn_keeps_total(
   turn_keeps_bounds(whole, stairs, weight, sliver, rest, next)
   sliver_fits(whole, stairs, weight, sliver)
   heft_is_allowed(whole, stairs, weight, sliver)
-  unfold next_total.has_left(whole, rest, next)
 }
 
 proof fn last_turn_ends_total(

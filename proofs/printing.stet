@@ -39,7 +39,6 @@ proof fn split_group(leading: Int, group: Int) {
   claim decimal(leading * group_size + group) == decimal(leading) + zero_padded(group, group_digits)
 
   split_digits(leading, group, group_digits)
-  prove 10.power(group_digits) == group_size
 }
 
 proof fn split_digits(leading: Int, rest: Int, digits: Int) {
@@ -49,14 +48,6 @@ proof fn split_digits(leading: Int, rest: Int, digits: Int) {
 
   if digits > 1 {
     split_digits(leading, rest / 10, digits - 1)
-    last_digit(leading * 10.power(digits - 1) + rest / 10, rest % 10)
     prove zero_padded(rest, digits) == zero_padded(rest / 10, digits - 1) + decimal(rest % 10)
-  } else {
-    last_digit(leading, rest)
   }
-}
-
-proof fn last_digit(leading: Int, digit: Int) {
-  require leading > 0, 0 <= digit < 10
-  claim decimal(leading * 10 + digit) == decimal(leading) + decimal(digit)
 }

@@ -30,7 +30,6 @@ proof fn place_in_cycle(
     - (quotients.exact_numerator(from) - origin).floor_div(divisor)
     - rate.floor_div(divisor) * place
     - rate * (x - from).floor_div(divisor)
-  prove cycle.step * place + cycle.start == wraps * divisor + moved
   if moved < 0 {
     quotient_is_unique(cycle.step * place + cycle.start, divisor, wraps - 1, moved + divisor)
   } else {
@@ -88,8 +87,6 @@ spec fn Quotients.has_stairs(self, from: Int, count: Int, stairs: Stairs) -> Boo
 
 pub proof fn ramp_term(quotients: Quotients, x: Int) {
   claim quotients.ramp().term(x) == quotients.term(x)
-
-  ramps.term_is(quotients.ramp(), x, quotients.term(x))
 }
 
 // Taking off the first term and the slope's whole part leaves stairs of the same shape.
@@ -119,7 +116,6 @@ proof fn reduce_run(
   claim reduced.column_moment(0, width) == quotients.ramp().column_moment(from, width)
 
   prove step * width + start == divisor * height + end
-  prove 0 <= step * width <= divisor * width
   ramps.shear_shape(quotients.ramp(), from, reduced, first, slope, width)
 }
 
@@ -134,9 +130,6 @@ proof fn run_sums(quotients: Quotients, from: Int, count: Int, stairs: Stairs) {
     == runs.weighted_sum_times_24(from, count, first, last, stairs)
 
   ramp_term(quotients, from)
-  ramp_term(quotients, from + count - 1)
-  unfold quotients.ramp().area(from, count - 1)
-  unfold quotients.ramp().column_moment(from, count - 1)
 }
 
 // A term is less than 2^127 either way, and an x at most 2^63.
@@ -151,7 +144,6 @@ proof fn sums_fit(quotients: Quotients, from: Int, to: Int) {
   if from < to {
     sums_fit(quotients, from, to - 1)
     ramp_term(quotients, to - 1)
-    prove -(1 << 127) <= quotients.exact_numerator(to - 1) <= 1 << 127
     prove -(1 << 127) <= quotients.term(to - 1) <= 1 << 127
     prove -(1 << 190) <= (to - 1) * quotients.term(to - 1) <= 1 << 190
   }
@@ -169,7 +161,7 @@ proof fn add_piece(quotients: Quotients, from: Int, at: Int, count: Int, stairs:
     == runs.weighted_sum_times_24(at, count, first, last, stairs)
   claim -(1 << 191) <= sum <= 1 << 191 and -(1 << 254) <= weighted <= 1 << 254
 
-  run_sums(quotients, at, count, stairs)
+  run_sums(quotients, at, count, stairs)  // This gives the piece's own sums.
   ramps.split_sums(quotients.ramp(), from, at, at + count)
   sums_fit(quotients, from, at + count)
 }
@@ -190,8 +182,6 @@ proof fn reach_is_exact(quotients: Quotients, bottom: Int, speed: Int, reach: Sm
   claim reach == quotients.exact_reach(bottom)
   claim -(1 << 125) <= quotients.exact_margin(bottom) <= 1 << 125
 
-  unfold quotients.exact_reach(bottom)
-  quotient_is_unique(quotients.exact_margin(bottom), speed, reach, left)
   product_within(reach, 1 << 61, speed, 1 << 63)
 }
 
@@ -218,7 +208,6 @@ proof fn count_part(quotients: Quotients, from: Int, to: Int, bottom: Int, start
 
   if from < to {
     count_part(quotients, from, to - 1, bottom, start, min(end, to - 1))
-    ramp_term(quotients, to - 1)
     term_reaches(quotients, to - 1, bottom)
   }
 }
@@ -228,8 +217,6 @@ proof fn term_reaches(quotients: Quotients, x: Int, bottom: Int) {
   claim if quotients.rate > 0 { reaches == (x >= -quotients.exact_reach(bottom)) }
   claim if quotients.rate < 0 { reaches == (x <= quotients.exact_reach(bottom)) }
   claim if quotients.rate == 0 { reaches == (quotients.exact_margin(bottom) >= 0) }
-
-  prove reaches == (quotients.rate * x + quotients.exact_margin(bottom) >= 0)
 }
 
 proof fn move_bottom(quotients: Quotients, from: Int, to: Int, bottom: Int) {

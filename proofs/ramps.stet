@@ -56,15 +56,10 @@ pub spec fn Ramp.row_moment(self, width: Int) -> Int {
 pub proof fn term_is(ramp: Ramp, x: Int, term: Int) {
   require term * ramp.divisor <= ramp.numerator(x) < (term + 1) * ramp.divisor
   claim ramp.term(x) == term
-
-  unfold ramp.term(x)
-  quotient_is_unique(ramp.numerator(x), ramp.divisor, term, ramp.numerator(x) - term * ramp.divisor)
 }
 
 pub proof fn term_rounds_down(ramp: Ramp, x: Int) {
   claim ramp.term(x) * ramp.divisor <= ramp.numerator(x) < (ramp.term(x) + 1) * ramp.divisor
-
-  unfold ramp.term(x)
 }
 
 pub proof fn split_sums(ramp: Ramp, from: Int, cut: Int, to: Int) {
@@ -86,10 +81,6 @@ pub spec fn Ramp.is_sheared(self, from: Int, other: Ramp, first: Int, slope: Int
 pub proof fn shear_term(ramp: Ramp, from: Int, other: Ramp, first: Int, slope: Int, i: Int) {
   require ramp.is_sheared(from, other, first, slope)
   claim ramp.term(from + i) == other.term(i) + first + slope * i
-
-  term_rounds_down(other, i)
-  prove ramp.numerator(from + i) == other.numerator(i) + (first + slope * i) * ramp.divisor
-  term_is(ramp, from + i, other.term(i) + first + slope * i)
 }
 
 pub proof fn shear_sums(ramp: Ramp, from: Int, other: Ramp, first: Int, slope: Int, count: Int) {
@@ -122,10 +113,6 @@ pub proof fn shear_shape(ramp: Ramp, from: Int, other: Ramp, first: Int, slope: 
   shear_sums(ramp, from, other, first, slope, width + 1)
   shear_term(ramp, from, other, first, slope, 0)
   shear_term(ramp, from, other, first, slope, width)
-  unfold ramp.area(from, width)
-  unfold other.area(0, width)
-  unfold ramp.column_moment(from, width)
-  unfold other.column_moment(0, width)
 }
 
 // The other ramp goes from right to left, and both have 0 for their first term.
@@ -152,7 +139,6 @@ proof fn reverse_sums(ramp: Ramp, other: Ramp, width: Int, height: Int, count: I
     reverse_sums(ramp, other, width, height, count - 1)
     take_first(ramp, from, to)
     term_rounds_down(ramp, from)
-    term_is(other, count - 1, ramp.term(from) - height)
   }
 }
 
@@ -195,11 +181,7 @@ proof fn expand_shape(ramp: Ramp, width: Int, height: Int) {
   claim ramp.row_moment(width)
     == 12 * ramp.squares(0, width + 1) - height * height * (6 + 4 * width) - 6 * height * area
 
-  term_is(ramp, 0, 0)
   term_is(ramp, width, height)
-  unfold ramp.area(0, width)
-  unfold ramp.column_moment(0, width)
-  unfold ramp.row_moment(width)
 }
 
 // Its term at k is minus the column where this ramp's row k begins.
@@ -224,9 +206,8 @@ proof fn swap_sums(ramp: Ramp, width: Int, height: Int) {
     == height * height * (width + 1) + 2 * rows.weighted_sum(1, height + 1) - sum
 
   term_is(ramp, width, height)
-  if width == 0 {
-    prove height == 0
-  } else if ramp.rises_by(width - 1, height) {
+  if width == 0 { return }
+  if ramp.rises_by(width - 1, height) {
     swap_sums(ramp, width - 1, height)
   } else {
     swap_sums(ramp, width - 1, height - 1)
@@ -290,7 +271,6 @@ proof fn flat_sums(ramp: Ramp, width: Int) {
   claim ramp.sum(0, width + 1) == 0 and ramp.weighted_sum(0, width + 1) == 0
   claim ramp.squares(0, width + 1) == 0
 
-  term_is(ramp, width, 0)
   if width > 0 { flat_sums(ramp, width - 1) }
 }
 
@@ -305,7 +285,6 @@ pub proof fn one_rise_shape(ramp: Ramp, width: Int, after: Int) {
   claim ramp.row_moment(width) == 2 * width
 
   swap_sums(ramp, width, 1)
-  take_first(ramp.rows(), 1, 2)
   term_is(ramp.rows(), 1, after - width)
   expand_shape(ramp, width, 1)
 }

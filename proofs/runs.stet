@@ -9,9 +9,7 @@ proof fn product_of_widths(a: Int, b: Int, c: Int) {
 
   (i, j, k) = (a.bit_width(), b.bit_width(), c.bit_width())
   product_within(a, 1 << i, b, 1 << j)
-  powers_add(i, j)
   product_within(a * b, 1 << (i + j), c, 1 << k)
-  powers_add(i + j, k)
   powers_add(i + j + k, 120 - i - j - k)
 }
 
@@ -33,8 +31,6 @@ proof fn chord_fits(run: SmallRun, reach: Int, size: Int) {
   claim is_within(mean * run.count, 56 << 120)
 
   product_within(2 * run.from + run.count - 1, 4 * reach, run.first + run.last, 2 * size)
-  product_within(run.last - run.first, 2 * size, run.count + 1, 2 * reach)
-  product_within(mean, 56 * reach * size, run.count, run.count)
 }
 
 proof fn third_divides(n: i128, quotient: Int) {
@@ -42,13 +38,6 @@ proof fn third_divides(n: i128, quotient: Int) {
   claim n *% third == quotient
 
   wraps_around(n)
-  equal_after_wraps(quotient, n *% third, -quotient)
 }
 
 proof fn wraps_around(n: i128) { claim (n * third - (n *% third)) % (1 << 128) == 0 }
-
-proof fn equal_after_wraps(a: Int, b: Int, wraps: Int) {
-  require -(1 << 127) <= a < 1 << 127, -(1 << 127) <= b < 1 << 127
-  require (a + wraps * (1 << 128) - b) % (1 << 128) == 0
-  claim a == b
-}

@@ -77,11 +77,8 @@ pub proof fn treads_fit(stairs: Stairs) {
   claim 0 <= stairs.before() <= tread and 0 <= stairs.after() <= tread
   claim tread * (stairs.height - 1) < stairs.width and tread + stairs.height <= stairs.width + 1
 
+  // This is the equation that ties the two ends together, without its remainders.
   prove stairs.divisor * (stairs.height - 1) < stairs.step * stairs.width
-  prove stairs.step > 0
-  prove tread * stairs.step * (stairs.height - 1) <= stairs.divisor * (stairs.height - 1)
-  prove tread * (stairs.height - 1) < stairs.width
-  prove (tread - 1) * (stairs.height - 2) >= 0
 }
 
 pub proof fn one_rise_fits(stairs: Stairs) {
@@ -111,10 +108,6 @@ proof fn turn_fits(stairs: Stairs, tread: Int, step: Int, flip: Flip, at_start: 
 
   treads_fit(stairs)
   prove at_start == stairs.start / stairs.step and at_end == stairs.end / stairs.step
-  prove tread == stairs.short_tread() + Int(not flip.is_set())
-  prove stairs.height * (at_start + at_end) <= stairs.height * 2 * stairs.short_tread()
-  prove step * stairs.height + flip.signed(stairs.flip.signed(start - end)) == stairs.step * height
-  prove 0 <= 2 * step * stairs.height <= stairs.step * stairs.height
 }
 
 proof fn last_turn_fits(stairs: Stairs, after: Int) {
@@ -125,12 +118,6 @@ proof fn last_turn_fits(stairs: Stairs, after: Int) {
       and stairs.divisor < stairs.width
       and stairs.height * (stairs.before() + after + 1) <= 5 * stairs.width
   }
-
-  if stairs.height == 1 { one_rise_fits(stairs) }
-  if stairs.height >= 2 {
-    treads_fit(stairs)
-    prove stairs.height * (stairs.before() + after) <= stairs.height * 2 * stairs.short_tread()
-  }
 }
 
 pub proof fn area_fits(stairs: Stairs, sliver: Sliver) {
@@ -139,9 +126,6 @@ pub proof fn area_fits(stairs: Stairs, sliver: Sliver) {
   claim sliver.area <= 3 * stairs.width - 2
 
   treads_fit(stairs)
-  prove (stairs.height - 1) * stairs.before() <= (stairs.height - 1) * stairs.short_tread()
-  prove (stairs.height + 1) * stairs.after() <= (stairs.height + 1) * stairs.short_tread()
-  prove (stairs.height - 1) * stairs.before() >= 0 and (stairs.height + 1) * stairs.after() >= 0
 }
 
 // This much of the area has been added up, and the rest is that of the other stairs. A sliver's
@@ -167,8 +151,6 @@ pub proof fn sliver_shape(stairs: Stairs, sliver: Sliver) {
   claim rest.rises_by(stairs.height, rise)
   claim stairs.exact_area() == sliver.area + rest.area(0, stairs.height)
 
-  prove rest.numerator(stairs.height) - rise * stairs.step
-    == stairs.last() - stairs.after() * stairs.step
   ramps.turn_shape(
     stairs.ramp(),
     stairs.width,
@@ -194,8 +176,6 @@ pub proof fn turn_keeps_area(
   sliver_shape(stairs, sliver)
   if sliver.flip.is_set() {
     ramps.reverse_shape(stairs.turned_ramp(sliver.tread), rest.ramp(), rest.width, -rest.height)
-  } else {
-    prove stairs.turned_ramp(sliver.tread) == rest.ramp()
   }
 }
 
@@ -207,7 +187,6 @@ pub proof fn last_turn_ends_area(whole: Stairs, area: Int, stairs: Stairs, slive
   if stairs.height == 0 {
     ramps.flat_shape(stairs.ramp(), stairs.width)
   } else if stairs.height == 1 {
-    one_rise_fits(stairs)
     ramps.one_rise_shape(stairs.ramp(), stairs.width, stairs.after())
   } else {
     area_fits(stairs, sliver)

@@ -31,22 +31,6 @@ proof fn split_value(line: Line, x: Int) {
 proof fn factor_divides_excess(line: Line, factor: Int) {
   require factor > 0, line.slope.denominator % factor == 0, line.offset.denominator % factor == 0
   claim line.excess() % factor == 0
-
-  (b, d) = (line.slope.denominator / factor, line.offset.denominator / factor)
-  quotient_is_unique(line.excess(), factor, line.offset.numerator * b - line.shift() * d, 0)
-}
-
-proof fn scale_remainder(line: Line, ticks: Int, factor: Int, per_tick: Int, part: Int) {
-  require factor > 0, per_tick * factor == line.offset.denominator, part * factor == line.excess()
-  require 0 <= ticks < line.slope.denominator
-
-  spec (numerator, denominator) = (ticks * per_tick + part, line.slope.denominator * per_tick)
-  claim 0 <= numerator < denominator and denominator * factor == line.exact_denominator()
-  claim numerator * line.exact_denominator()
-    == (ticks * line.offset.denominator + line.excess()) * denominator
-
-  prove 0 <= part < per_tick
-  prove numerator * factor == ticks * line.offset.denominator + line.excess()
 }
 
 spec fn Line.has_quotients(self, quotients: Quotients, lower_by: Int) -> Bool {
@@ -67,12 +51,10 @@ proof fn smallest_in_ticks(line: Line, quotients: Quotients, from: Int, to: Int,
   split_value(line, at)
   prove every x in from..at { line.exact_remainder(x) > line.exact_remainder(at) } by {
     split_value(line, x)
-    prove quotients.remainder(x) > quotients.remainder(at)
   }
 
   prove every x in from..to { line.exact_remainder(x) >= line.exact_remainder(at) } by {
     split_value(line, x)
-    prove quotients.remainder(x) >= quotients.remainder(at)
   }
 }
 
@@ -117,13 +99,11 @@ proof fn compare_with_limit(line: Line, x: Int, limit: Fraction, ticks: Ticks) {
   split_value(line, x)
   both = line.offset.denominator * limit.denominator
   prove -both < part_gap < both
-  if limit.numerator < 0 {
-    prove gap > 0 and ticks.whole == 0 and ticks.excess == 0 and part_gap >= 0
-  } else if limit.numerator > limit.denominator {
+  if limit.numerator < 0 { return }
+  if limit.numerator > limit.denominator {
     prove gap < 0 and ticks.whole == line.slope.denominator and ticks.excess == 0 and part_gap >= 0
   } else {
     prove gap == (line.ticks_at(x) - ticks.whole) * both + part_gap
-    cases line.ticks_at(x) < ticks.whole, line.ticks_at(x) > ticks.whole
   }
 }
 
@@ -168,7 +148,6 @@ proof fn top_of_column(line: Line, quotients: Quotients, x: Int, counts_on: Bool
 
   split_value(line, x)
   (numerator, divisor) = (quotients.exact_numerator(x), quotients.divisor)
-  prove (line.exact_remainder(x) == 0) == (line.ticks_at(x) == 0 and line.excess() == 0)
   if line.ticks_at(x) < lower_by {
     quotient_is_unique(numerator, divisor, line.exact_term(x) - 1, divisor - 1)
   } else {
