@@ -98,6 +98,11 @@ pub inline fn floor_divide(n: Int, divisor: Int) -> (Int, Int) {
   // Flipping the bits of a negative n gives `-1 - n`, whose quotient is n's with its bits flipped.
   sign = n >> 63
   size = u64(n ^ sign)
+
+  // A search that starts afresh can get stuck without these.
+  spec quotient = Int(size / u64(divisor))
+  prove size == if n < 0 { -1 - n } else { n }
+  prove quotient ^ sign == if n < 0 { -1 - quotient } else { quotient }
   (Int(size / u64(divisor)) ^ sign, Flip.if_negative(n).mirror(Int(size % u64(divisor)), divisor))
 }
 
