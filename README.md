@@ -53,14 +53,27 @@ bench/batch.stet asks a million mixed billing and scheduling lines for both sums
 A sum or a count of more than 2^60 terms is worked out in pieces of that size, so the longest run takes 16 times as long. A weighted sum's pieces are half that size if the slope's denominator is 2^32 or more. Searches aren't split.
 
 ## What's proved
-- `term` is the line's exact value, rounded down.
-- Every sum, count and search ends, and none allocates.
-- Euclid's algorithm swaps the axes at most once for each binary digit of the slope's denominator, and then takes one closing step. That's in a search, or in each piece of a sum or a count. `remainder` and `smallest_remainder` may also work out a greatest common divisor, which is proved to end but is left out of that bound.
-- An x that a search returns is inside the run, and `smallest_remainder` is none only for an empty run.
-- Adding, multiplying and dividing `Wide`s is exact, and so are `to_int` and `to_i128`.
+These hold for every line, run, bottom row and range, with no limit on a run's length. The claims are at the top of each call in floorsum.stet, and the lemmas behind them are in proofs/.
+- `term` is the line's exact value, rounded down. `remainder` is exactly what that took off, over the least common multiple of the line's two denominators.
+- Both sums and both counts equal what a plain loop over the run gives.
+- `smallest_remainder` returns the smallest remainder in the run, and the earliest x that has it. It's none only for an empty run.
+- A first match is inside the run, has its remainder in the range, and has no match before it. There's none only if no x in the run matches.
+- None of those eight calls can overflow or panic. Every sum, count and search ends, and none allocates.
+- Euclid's algorithm swaps the axes at most once for each binary digit of the slope's denominator. That's in a search. A sum or a count has at most 16 pieces and 16 times as many swaps, and a weighted sum 32. A remainder's greatest common divisor takes at most two steps for each of those digits.
+- Adding, multiplying and dividing `Wide`s is exact, and so are `to_int`, `to_i128` and `to_big`. A `Wide` or a `Remainder` prints as its decimal digits.
+
+proved.stet also derives what a caller relies on, in other words than those claims use: a term and its remainder make up the line's value, a run's two parts add up to the whole, a count is of exactly the grid points under the line, and no match is missed.
+
+### Where the proofs stop
+- The bound on work counts the steps of the loops that the calls have today. A loop that's added later has to end, but isn't counted until `takes_few_steps` names it. The bound allows any run the most pieces, so it doesn't show that a short run takes just one.
+- The proofs take the claims of Stet's own libraries as given, such as those of `div_wide`, `gcd` and `big`.
+- `stet add` lists a few guards and two calls of `panic`. The eight calls are proved never to set them off, but a program that imports the package doesn't inherit that proof for its own `must not panic` or `claim never panics`.
+
+## What's checked at run time
+Each of these panics, and is tested to.
+- A denominator that isn't positive.
+- A sum or a product of `Wide`s that you work out yourself, if it doesn't fit in 256 bits.
 
 ## What's only tested
-- That remainders, sums and counts are right, that the smallest remainder is the smallest, and that a first match is a match, is the earliest and is never missed. Short runs are compared with plain loops in big integers, and so is one of two billion terms in machine integers. Runs of up to 2^64 - 1 terms are checked by a separate, textbook algorithm.
-- That a remainder's denominator is the least common multiple of the line's two.
-- That no input overflows. test/headroom.stet tries the runs that come closest. The arithmetic is also checked at run time, so a mistake there would panic, and not return a number that had wrapped around.
-- Printing a `Wide`, and `to_big`.
+- That the built code does what's proved of its source. Short runs are compared with plain loops in big integers, and so is one of two billion terms in machine integers. Runs of up to 2^64 - 1 terms are checked by a separate, textbook algorithm, and test/headroom.stet tries those that come closest to overflowing.
+- The times above are only measured, by hand.

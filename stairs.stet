@@ -104,7 +104,8 @@ pub inline fn Stairs.area(self) -> Int {
 
 // The new chord has `height` treads, which are taken to be `tread` long. It's `stretch` columns
 // wider than the old one, and its middle is half a row lower and `shift` half columns further left.
-// `area` is twice the area between the two, and `flip` says which way the new stairs run.
+// `area` is twice the area between the two, and `flip` says which way the new stairs run. `rest`
+// shows those stairs to a proof. The last turn leaves none, so there it's the even stairs.
 pub data Sliver {
   height: Int,
   tread: Int,
