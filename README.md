@@ -71,7 +71,7 @@ proved.stet also derives what a caller relies on, in other words than those clai
 
 ## What's checked at run time
 Each of these panics, and is tested to.
-- A denominator that isn't positive.
+- A denominator that isn't positive, or such a divisor for a `Wide`.
 - A sum or a product of `Wide`s that you work out yourself, if it doesn't fit in 256 bits.
 
 ## What's only tested

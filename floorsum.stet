@@ -22,6 +22,8 @@ pub type Denominator = Int where it > 0
 pub data Fraction { numerator: Int, denominator: Denominator = 1 }
 
 pub fn Fraction.new(numerator: Int, denominator: Denominator = 1) -> Fraction {
+  claim result.numerator == numerator and result.denominator == denominator
+
   Fraction { numerator, denominator }
 }
 

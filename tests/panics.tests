@@ -15,6 +15,13 @@ test "a denominator has to be positive" {
   }
 }
 
+test "so does the divisor of a Wide" {
+  sim.allow_panics(2)
+  for divisor in [0, -1] {
+    expect tasks.isolated(() => Wide.of(7).floor_div(divisor)) fails tasks.StopReport { .. }
+  }
+}
+
 test "a caller's own sum or product of Wides panics rather than wrap around" {
   sim.allow_panics(4)
   quarter = Wide.product(i128.min_value(), i128.min_value())  // This is 2^254.
