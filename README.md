@@ -60,7 +60,7 @@ These hold for every line, run, bottom row and range, with no limit on a run's l
 - A first match is inside the run, has its remainder in the range, and has no match before it. There's none only if no x in the run matches.
 - None of those eight calls can overflow or panic. Every sum, count and search ends, and none allocates.
 - Euclid's algorithm swaps the axes at most once for each binary digit of the slope's denominator. That's in a search. A sum or a count has at most 16 pieces and 16 times as many swaps, and a weighted sum 32. A remainder's greatest common divisor takes at most two steps for each of those digits.
-- Adding, multiplying and dividing `Wide`s is exact, and so are `to_int`, `to_i128` and `to_big`. A `Wide` or a `Remainder` prints as its decimal digits.
+- Adding, multiplying and dividing `Wide`s is exact, and so are `to_int`, `to_i128` and `to_big`. None of them panics, unless a sum or a product doesn't fit in 256 bits, or a divisor isn't positive. A `Wide` or a `Remainder` prints as its decimal digits.
 
 proved.stet also derives what a caller relies on, in other words than those claims use: a term and its remainder make up the line's value, a run's two parts add up to the whole, a count is of exactly the grid points under the line, and no match is missed.
 

@@ -1,7 +1,7 @@
 // What a caller who bills or schedules by these answers relies on. Each law is stated without the
 // definitions that the calls' own claims use, so a slip in one of those would show up here.
 
-import ./floorsum { Fraction, Line, Remainder }
+import ./floorsum { Fraction, Line, Remainder, Wide }
 
 // A term is never more than the line's value, and with its remainder it makes up all of that.
 pub proof fn rounding_loses_nothing(line: Line, x: Int) {
@@ -104,3 +104,22 @@ spec fn is_between(left: Remainder, low: Fraction, high: Fraction) -> Bool {
   low.numerator * left.denominator <= left.numerator * low.denominator
     and left.numerator * high.denominator <= high.numerator * left.denominator
 }
+
+// A caller's own sum of Wides is never refused if it fits. The claim on `add` only covers the calls
+// that return.
+pub fn sum_that_fits(a: Wide, b: Wide) -> Wide {
+  proved require fits_256_bits(a.value() + b.value())
+  claim never panics
+
+  a.add(b)
+}
+
+// Nor is a product.
+pub fn product_that_fits(n: Wide, factor: Int) -> Wide {
+  proved require fits_256_bits(n.value() * factor)
+  claim never panics
+
+  n.mul(factor)
+}
+
+spec fn fits_256_bits(n: Int) -> Bool { -(1 << 255) <= n < 1 << 255 }

@@ -85,6 +85,7 @@ pub spec fn Wide.value(self) -> Int {
 
 pub inline fn Wide.of(n: i128) -> Wide {
   claim result.value() == n
+  claim never panics
 
   sign = high_word(n) >> 63
   Wide { top: sign, upper: u64.wrap(sign), lower: u64.wrap(high_word(n)), bottom: low_word(n) }
@@ -93,6 +94,7 @@ pub inline fn Wide.of(n: i128) -> Wide {
 // The product of any two i128s fits.
 pub inline fn Wide.product(a: i128, b: i128) -> Wide {
   claim result.value() == a * b
+  claim never panics
 
   (a_high, a_low) = (high_word(a), low_word(a))
   (b_high, b_low) = (high_word(b), low_word(b))
@@ -128,6 +130,7 @@ pub inline fn Wide.add(self, other: Wide) -> Wide {
 pub inline fn Wide.floor_div(self, divisor: Int) -> Wide {
   require divisor > 0
   claim result.value() * divisor <= @value() < (result.value() + 1) * divisor
+  claim never panics
 
   (upper, after_upper) = u64(@top.floor_mod(divisor)).div_wide(@upper, u64(divisor))
   (lower, after_lower) = after_upper.div_wide(@lower, u64(divisor))
@@ -166,6 +169,8 @@ pub fn Wide.to_i128(self) -> i128? {
     result is none
   }
 
+  claim never panics
+
   low_half = (i128(Int.wrap(@lower)) << 64) + @bottom
   if Wide.of(low_half) == self { low_half } else { none }
 }
@@ -178,11 +183,14 @@ pub fn Wide.to_int(self) -> Int? {
     result is none
   }
 
+  claim never panics
+
   Int.of(try @to_i128())
 }
 
 pub fn Wide.to_big(self) -> big.Integer {
   claim result.value() == @value()
+  claim never panics
 
   rest = big.Nat.from_limbs([@bottom, @lower, @upper]).to_integer()
   big.Integer.from_int(@top).shl(192).add(rest)
