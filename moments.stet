@@ -42,21 +42,37 @@ pub inline fn Moments.of(stairs: Stairs) -> Moments {
   }
 
   var total = Total { corners: stairs.flip.negate(-2 * stairs.height) }
-  spec var rest = stairs
+  var rest = stairs
   proof first_weight(stairs, weight, total)
-  even = stairs.turn_until_even(sliver => {
+
+  // These are the loops of `Stairs.area`. If the two shared them, an invariant in a closure
+  // couldn't name the stairs that are left, and importers' proofs would fail (slow/importer.sh).
+  while not is_narrow(rest.divisor) and not rest.is_even() {
+    invariant divide_nearest.calls.size + bits(rest.step) <= bits(stairs.step)
     invariant total.has_left(stairs, rest, weight)
 
-    spec (was, weighed) = (total, weight)
-    proof turn_has_room(stairs, total, rest, weight, sliver, sliver.rest)
+    spec (before, was, weighed) = (rest, total, weight)
+    sliver = rest.turn(narrowly: false)
+    proof turn_has_room(stairs, total, before, weight, sliver, rest)
     total.add(sliver, edit weight)
-    proof turn_keeps_total(stairs, was, rest, weighed, sliver, total, sliver.rest, weight)
-    spec rest = sliver.rest
-  })
+    proof turn_keeps_total(stairs, was, before, weighed, sliver, total, rest, weight)
+  }
 
-  last = even.last_turn()
-  proof last_turn_ends_total(stairs, total, even, weight, last)
-  total.corners += weight.per_column * even.height
+  while not rest.is_even() {
+    invariant divide_nearest.calls.size + bits(rest.step) <= bits(stairs.step)
+    invariant total.has_left(stairs, rest, weight)
+    invariant rest.is_even() or is_narrow(rest.divisor)
+
+    spec (before, was, weighed) = (rest, total, weight)
+    sliver = rest.turn(narrowly: true)
+    proof turn_has_room(stairs, total, before, weight, sliver, rest)
+    total.add(sliver, edit weight)
+    proof turn_keeps_total(stairs, was, before, weighed, sliver, total, rest, weight)
+  }
+
+  last = rest.last_turn()
+  proof last_turn_ends_total(stairs, total, rest, weight, last)
+  total.corners += weight.per_column * rest.height
   total.add(last, edit weight)
   Moments { area: total.area, moment: total.moment + total.corners }
 }

@@ -87,80 +87,46 @@ pub inline fn Stairs.area(self) -> Int {
   claim result == @exact_area() and -7 * @width <= result <= 7 * @width
   claim never panics
 
-  var area = 0
-  spec var rest = self
-  even = @turn_until_even(sliver => {
+  var rest = self, area = 0
+  while not is_narrow(rest.divisor) and not rest.is_even() {
+    // There's at most one turn for each binary digit of the step.
+    invariant divide_nearest.calls.size + bits(rest.step) <= bits(@step)
     invariant @has_area_left(area, rest)
 
-    proof turn_keeps_area(self, area, rest, sliver, sliver.rest)
-    sliver.add_to(edit area)
-    spec rest = sliver.rest
-  })
+    spec before = rest
+    sliver = rest.turn(narrowly: false)
+    proof turn_keeps_area(self, area, before, sliver, rest)
+    area += sliver.area
+  }
 
-  last = even.last_turn()
-  proof last_turn_ends_area(self, area, even, last)
+  while not rest.is_even() {
+    invariant divide_nearest.calls.size + bits(rest.step) <= bits(@step)
+    invariant @has_area_left(area, rest)
+    invariant rest.is_even() or is_narrow(rest.divisor)
+
+    spec before = rest
+    sliver = rest.turn(narrowly: true)
+    proof turn_keeps_area(self, area, before, sliver, rest)
+    area += sliver.area
+  }
+
+  last = rest.last_turn()
+  proof last_turn_ends_area(self, area, rest, last)
   area + last.area
 }
 
 // The new chord has `height` treads, which are taken to be `tread` long. It's `stretch` columns
 // wider than the old one, and its middle is half a row lower and `shift` half columns further left.
-// `area` is twice the area between the two, and `flip` says which way the new stairs run. `rest`
-// shows those stairs to a proof. The last turn leaves none, so there it's the even stairs.
-pub data Sliver {
-  height: Int,
-  tread: Int,
-  stretch: Int,
-  shift: Int,
-  area: Int,
-  flip: Flip,
-  rest: ProofOnly<Stairs>,
-}
-
-// A proof finds that this fits only if it's outside the closure that calls it.
-inline fn Sliver.add_to(self, edit area: Int) {
-  proved require Int.min_value() <= area + @area <= Int.max_value()
-
-  area += @area
-}
-
-// Returns the stairs that are left for `last_turn`.
-pub inline fn Stairs.turn_until_even(self, visit: fn(Sliver)) -> Stairs {
-  require @is_reduced()
-
-  var stairs = self
-  while not is_narrow(stairs.divisor) {
-    // There's at most one turn for each binary digit of the step.
-    invariant divide_nearest.calls.size + bits(stairs.step) <= bits(@step)
-    invariant stairs.is_reduced()  // The next loop starts from this.
-
-    if stairs.is_even() { return stairs }
-    visit(stairs.turn(narrowly: false))
-  }
-
-  while not stairs.is_even() {
-    // The same bound covers both loops together.
-    invariant divide_nearest.calls.size + bits(stairs.step) <= bits(@step)
-
-    // This takes the guards off the narrow divisions.
-    invariant stairs.is_reduced() and is_narrow(stairs.divisor)
-
-    visit(stairs.turn(narrowly: true))
-  }
-
-  stairs
-}
-
-inline fn Stairs.is_reduced(self) -> Bool {
-  0 <= @step < @divisor and 0 <= @start < @divisor and 0 <= @end < @divisor
-}
+// `area` is twice the area between the two, and `flip` says which way the new stairs run.
+pub data Sliver { height: Int, tread: Int, stretch: Int, shift: Int, area: Int, flip: Flip }
 
 // All the treads of even stairs are the same length, apart from the two that the ends cut short.
 pub inline fn Stairs.is_even(self) -> Bool { @step <= 1 or @height <= 1 }
 
-inline fn Stairs.turn(edit self, narrowly: Bool) -> Sliver {
+pub inline fn Stairs.turn(edit self, narrowly: Bool) -> Sliver {
   proved require not @is_even() and (not narrowly or is_narrow(@divisor))
   claim 0 <= 2 * @step <= old @step and @divisor == old @step
-  claim (old self).turns_to(self, result) and result.rest == self
+  claim (old self).turns_to(self, result)
   claim never panics
 
   // If the tread is rounded down, the stairs that are left run the other way.
@@ -186,15 +152,7 @@ inline fn Stairs.turn(edit self, narrowly: Bool) -> Sliver {
     flip: @flip.then(flip),
   }
 
-  Sliver {
-    height,
-    tread,
-    stretch,
-    shift,
-    area: height * shift - width,
-    flip,
-    rest: proof_only(self),
-  }
+  Sliver { height, tread, stretch, shift, area: height * shift - width, flip }
 }
 
 // Even stairs leave nothing once their treads are taken off.
@@ -212,13 +170,5 @@ pub inline fn Stairs.last_turn(self) -> Sliver {
   width = tread * @height
   stretch = width - @width
   shift = 2 * after + 1 + stretch
-  Sliver {
-    height: @height,
-    tread,
-    stretch,
-    shift,
-    area: @height * shift - width,
-    flip: Flip.off(),
-    rest: proof_only(self),
-  }
+  Sliver { height: @height, tread, stretch, shift, area: @height * shift - width, flip: Flip.off() }
 }
