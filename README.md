@@ -67,7 +67,7 @@ proved.stet also derives what a caller relies on, in other words than those clai
 ### Where the proofs stop
 - The bound on work counts the steps of the loops that the calls have today. A loop that's added later has to end, but isn't counted until `takes_few_steps` names it. The bound allows any run the most pieces, so it doesn't show that a short run takes just one.
 - The proofs take the claims of Stet's own libraries as given, such as those of `div_wide`, `gcd` and `big`.
-- `stet add` lists a few guards and two calls of `panic`. The eight calls are proved never to set them off, but a program that imports the package doesn't inherit that proof for its own `must not panic` or `claim never panics`.
+- `stet add` lists a few guards and two calls of `panic`. The eight calls are proved never to set them off, and your own `claim never panics` can rely on that, though its first proof takes a minute or two. Your `must not panic` can't, and rejects the calls, so write `must only panic explicitly` and that claim.
 
 ## What's checked at run time
 Each of these panics, and is tested to.

@@ -12,6 +12,7 @@ must only panic explicitly
 part proofs/ticks
 
 import ./division { bits, divide, floor_divide_wide, gcd, quotient_is_unique }
+import ./moments { product_within }
 import ./quotients { Quotients, ramp_term }
 import ./wide { full_product, high_word, low_word }
 
@@ -289,5 +290,6 @@ inline fn Line.quotients(self, lower_by: Int = 0) -> Quotients {
   proved require 0 <= lower_by <= 1
   claim @has_quotients(result, lower_by)
 
+  proof shift_fits(self)  // Without this, every importer's release has a long search to make.
   Quotients(@slope.numerator, @in_ticks(@offset).whole - lower_by, @slope.denominator)
 }

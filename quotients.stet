@@ -201,7 +201,9 @@ pub fn Quotients.find_remainder(self, from: Int, to: Int, low: Int, high: Int) -
   cycle = @cycle(from, to, low)
   first = cycle.first_at_most(high - low)
   proof first_is_earliest(self, from, to, low, high, cycle, first else cycle.last + 1)
-  from + (try first)
+  at = from + (try first)
+  proof place_in_cycle(self, from, to, low, cycle, at)
+  at
 }
 
 // Returns a run's remainders, less `origin` and modulo the divisor. They repeat after `divisor`

@@ -65,16 +65,12 @@ proof fn first_is_earliest(
   first: Int,
 ) {
   require quotients.has_cycle(from, to, low, cycle), 0 <= low <= high < cycle.divisor, first >= 0
-  require first > cycle.last or cycle.value(first) <= high - low
   require every i in 0..first { cycle.value(i) > high - low }
 
   spec end = if first > cycle.last { to } else { from + first }
-  claim first > cycle.last or low <= quotients.remainder(end) <= high
   claim every x in from..end { not low <= quotients.remainder(x) <= high } by {
     place_in_cycle(quotients, from, to, low, cycle, x)
   }
-
-  if first <= cycle.last { place_in_cycle(quotients, from, to, low, cycle, end) }
 }
 
 // The stairs have the same shape as the run.

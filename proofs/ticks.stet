@@ -11,6 +11,13 @@ spec fn Line.excess(self) -> Int {
   (@offset.numerator * @slope.denominator).floor_mod(@offset.denominator)
 }
 
+// That leaves room to lower the line by a tick.
+proof fn shift_fits(line: Line) {
+  claim -(1 << 126) < line.shift() - 1 and line.shift() < 1 << 126
+
+  product_within(line.offset.numerator, 1 << 63, line.slope.denominator, Int.max_value())
+}
+
 // The whole ticks in the remainder at x.
 spec fn Line.ticks_at(self, x: Int) -> Int {
   (@slope.numerator * x + @shift()).floor_mod(@slope.denominator)
