@@ -58,14 +58,14 @@ These hold for every line, run, bottom row and range, with no limit on a run's l
 - Both sums and both counts equal what a plain loop over the run gives.
 - `smallest_remainder` returns the smallest remainder in the run, and the earliest x that has it. It's none only for an empty run.
 - A first match is inside the run, has its remainder in the range, and has no match before it. There's none only if no x in the run matches.
-- None of those eight calls can overflow or panic. Every sum, count and search ends, and none allocates.
-- Euclid's algorithm swaps the axes at most once for each binary digit of the slope's denominator. That's in a search. A sum or a count has at most 16 pieces and 16 times as many swaps, and a weighted sum 32. A remainder's greatest common divisor takes at most two steps for each of those digits.
+- None of those eight calls can overflow or panic. Each of them ends, and none allocates.
+- Euclid's algorithm swaps the axes at most once for each binary digit of the slope's denominator. A search does that once. A sum or a count does it at most once for each 2^60 terms, rounded up, and a weighted sum for each 2^59. A remainder's greatest common divisor takes at most two steps for each of those digits.
 - Adding, multiplying and dividing `Wide`s is exact, and so are `to_int`, `to_i128` and `to_big`. None of them panics, unless a sum or a product doesn't fit in 256 bits, or a divisor isn't positive. A `Wide` or a `Remainder` prints as its decimal digits.
 
 proved.stet also derives what a caller relies on, in other words than those claims use: a term and its remainder make up the line's value, a run's two parts add up to the whole, a count is of exactly the grid points under the line, and no match is missed.
 
 ### Where the proofs stop
-- The bound on work counts the steps of the loops that the calls have today. A loop that's added later has to end, but isn't counted until `takes_few_steps` names it. The bound allows any run the most pieces, so it doesn't show that a short run takes just one.
+- The bound on work counts the steps of the loops that the calls have today. A loop that's added later has to end, but isn't counted until `takes_few_steps` names it.
 - The proofs take the claims of Stet's own libraries as given, such as those of `div_wide`, `gcd` and `big`.
 - `stet add` lists a few guards and two calls of `panic`. The eight calls are proved never to set them off, and your own `claim never panics` can rely on that, though its first proof takes a minute or two. Your `must not panic` can't, and rejects the calls, so write `must only panic explicitly` and that claim.
 

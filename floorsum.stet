@@ -13,7 +13,7 @@ part proofs/ticks
 
 import ./division { bits, divide, floor_divide_wide, gcd, quotient_is_unique }
 import ./moments { product_within }
-import ./quotients { Quotients, ramp_term }
+import ./quotients { Quotients, pieces, ramp_term }
 import ./wide { full_product, high_word, low_word }
 
 pub type Wide = wide.Wide
@@ -96,17 +96,20 @@ pub spec fn Line.has_remainder_between(self, x: Int, low: Fraction, high: Fracti
 // A call splits its run into at most this many pieces. In each, Euclid's algorithm swaps the axes
 // at most once for each binary digit of the slope's denominator, and a greatest common divisor
 // takes at most two steps for each. Those are all the loops that the calls below have.
-spec fn takes_few_steps(line: Line, pieces: Int) -> Bool {
+spec fn takes_few_steps(line: Line, max_pieces: Int) -> Bool {
   digits = bits(line.slope.denominator)
-  Quotients.large_run.calls.size <= pieces
-    and division.divide_nearest.calls.size <= pieces * digits
+  Quotients.large_run.calls.size <= max_pieces
+    and division.divide_nearest.calls.size <= max_pieces * digits
     and division.odd_part.calls.size <= 2 * digits
 }
 
 // Returns `slope * x + offset`, rounded down.
 pub fn Line.term(self, x: Int) -> i128 {
   claim result == @exact_term(x)
+  claim takes_few_steps(self, max_pieces: 0)
   claim never panics
+  claim terminates
+  claim never allocates
 
   proof split_value(self, x)
   @quotients().divide_at(x).0
@@ -116,9 +119,10 @@ pub fn Line.term(self, x: Int) -> i128 {
 pub fn Line.remainder(self, x: Int) -> Remainder {
   claim @is_remainder_at(x, result)
   claim 0 <= result.numerator < result.denominator
-  claim takes_few_steps(self, pieces: 0)
+  claim takes_few_steps(self, max_pieces: 0)
   claim never panics
   claim terminates
+  claim never allocates
 
   proof split_value(self, x)
   @remainder_of(@quotients().divide_at(x).1)
@@ -151,7 +155,7 @@ inline fn Line.remainder_of(self, ticks: Int) -> Remainder {
 // Adds up the terms of a run.
 pub fn Line.sum(self, from: Int, to: Int) -> Wide {
   claim result.value() == @exact_sum(from, to)
-  claim takes_few_steps(self, pieces: 16)
+  claim takes_few_steps(self, pieces(from, to, 1 << 60))
   claim never panics
   claim terminates
   claim never allocates
@@ -163,7 +167,7 @@ pub fn Line.sum(self, from: Int, to: Int) -> Wide {
 // Adds up the terms of a run, each multiplied by its x.
 pub fn Line.weighted_sum(self, from: Int, to: Int) -> Wide {
   claim result.value() == @exact_weighted_sum(from, to)
-  claim takes_few_steps(self, pieces: 32)
+  claim takes_few_steps(self, pieces(from, to, 1 << 59))
   claim never panics
   claim terminates
   claim never allocates
@@ -175,7 +179,7 @@ pub fn Line.weighted_sum(self, from: Int, to: Int) -> Wide {
 // Counts the grid points (x, y) that are on or under the line, with x in the run and `y >= bottom`.
 pub fn Line.count_on_or_under(self, from: Int, to: Int, bottom: Int) -> Wide {
   claim result.value() == @exact_count(from, to, bottom, true)
-  claim takes_few_steps(self, pieces: 16)
+  claim takes_few_steps(self, pieces(from, to, 1 << 60))
   claim never panics
   claim terminates
   claim never allocates
@@ -187,7 +191,7 @@ pub fn Line.count_on_or_under(self, from: Int, to: Int, bottom: Int) -> Wide {
 // The same, but leaves out the points that are on the line.
 pub fn Line.count_under(self, from: Int, to: Int, bottom: Int) -> Wide {
   claim result.value() == @exact_count(from, to, bottom, false)
-  claim takes_few_steps(self, pieces: 16)
+  claim takes_few_steps(self, pieces(from, to, 1 << 60))
   claim never panics
   claim terminates
   claim never allocates
@@ -210,7 +214,7 @@ pub fn Line.smallest_remainder(self, from: Int, to: Int) -> Smallest? {
       and (every x in from..to { @exact_remainder(x) >= @exact_remainder(smallest.at) })
   }
 
-  claim takes_few_steps(self, pieces: 1)
+  claim takes_few_steps(self, max_pieces: 1)
   claim never panics
   claim terminates
   claim never allocates
@@ -232,7 +236,7 @@ pub fn Line.first_remainder_between(
   claim if result is some(x) { from <= x < to }
   claim if result is some(x) { @has_remainder_between(x, low, high) }
   claim every x in from..(result else to) { not @has_remainder_between(x, low, high) }
-  claim takes_few_steps(self, pieces: 1)
+  claim takes_few_steps(self, max_pieces: 1)
   claim never panics
   claim terminates
   claim never allocates

@@ -55,7 +55,8 @@ pub inline fn Quotients.divide_at(self, x: Int) -> (i128, Int) {
 
 pub fn Quotients.sum(self, from: Int, to: Int) -> Wide {
   claim result.value() == @ramp().sum(from, to)
-  claim Quotients.large_run.calls.size <= 16 and divide_nearest.calls.size <= 16 * bits(@divisor)
+  claim Quotients.large_run.calls.size <= pieces(from, to, max_count)
+  claim divide_nearest.calls.size <= pieces(from, to, max_count) * bits(@divisor)
   claim never panics
   claim terminates
 
@@ -66,7 +67,8 @@ pub fn Quotients.sum(self, from: Int, to: Int) -> Wide {
 
 pub fn Quotients.weighted_sum(self, from: Int, to: Int) -> Wide {
   claim result.value() == @ramp().weighted_sum(from, to)
-  claim Quotients.large_run.calls.size <= 32 and divide_nearest.calls.size <= 32 * bits(@divisor)
+  claim Quotients.large_run.calls.size <= pieces(from, to, max_wide_count)
+  claim divide_nearest.calls.size <= pieces(from, to, max_wide_count) * bits(@divisor)
   claim never panics
   claim terminates
 
@@ -79,17 +81,19 @@ pub fn Quotients.weighted_sum(self, from: Int, to: Int) -> Wide {
 }
 
 // The number of pieces of a given size that a run is added up in.
-spec fn pieces(from: Int, to: Int, size: Count) -> Int { max(to - from, 0).ceil_div(size) }
+pub spec fn pieces(from: Int, to: Int, size: Count) -> Int { max(to - from, 0).ceil_div(size) }
 
 fn Quotients.large_sum(self, from: Int, to: Int) -> Wide {
   claim result.value() == @ramp().sum(from, to)
-  claim Quotients.large_run.calls.size <= 16 and divide_nearest.calls.size <= 16 * bits(@divisor)
+  claim Quotients.large_run.calls.size <= pieces(from, to, max_count)
+  claim divide_nearest.calls.size <= pieces(from, to, max_count) * bits(@divisor)
   claim never panics
 
   var total = Wide.of(0), at = from
   while at < to {
     invariant from <= at <= max(from, to) and total.value() == @ramp().sum(from, at)
-    invariant Quotients.large_run.calls.size + pieces(at, to, max_count) <= 16
+    invariant Quotients.large_run.calls.size + pieces(at, to, max_count)
+      <= pieces(from, to, max_count)
     invariant divide_nearest.calls.size <= Quotients.large_run.calls.size * bits(@divisor)
     decreases pieces(at, to, max_count)
 
@@ -104,13 +108,15 @@ fn Quotients.large_sum(self, from: Int, to: Int) -> Wide {
 
 fn Quotients.large_weighted_sum(self, from: Int, to: Int) -> Wide {
   claim result.value() == @ramp().weighted_sum(from, to)
-  claim Quotients.large_run.calls.size <= 32 and divide_nearest.calls.size <= 32 * bits(@divisor)
+  claim Quotients.large_run.calls.size <= pieces(from, to, max_wide_count)
+  claim divide_nearest.calls.size <= pieces(from, to, max_wide_count) * bits(@divisor)
   claim never panics
 
   var total = Wide.of(0), at = from
   while at < to {
     invariant from <= at <= max(from, to) and total.value() == @ramp().weighted_sum(from, at)
-    invariant Quotients.large_run.calls.size + pieces(at, to, max_wide_count) <= 32
+    invariant Quotients.large_run.calls.size + pieces(at, to, max_wide_count)
+      <= pieces(from, to, max_wide_count)
     invariant divide_nearest.calls.size <= Quotients.large_run.calls.size * bits(@divisor)
     decreases pieces(at, to, max_wide_count)
 
