@@ -1,0 +1,68 @@
+// Holds each call to a budget that grows with its inputs' digits. The claims on work only count the
+// loops that they name, and this counts any.
+//
+// A test's CPU time is simulated from the work that it does, so it's the same on every machine.
+
+import floorsum { Fraction, Line }
+import random { Rng }
+import sim
+import tasks
+import ./cases { Case }
+
+// This is about three times what the slowest call takes.
+fn budget(case: Case) -> tasks.Limits {
+  pieces = 1 + Int(max(i128(case.to) - case.from, 0) >> 59)
+  digits = case.line.slope.denominator.bit_width()
+  tasks.Limits { cpu: :total(2us + 1us * (pieces * (10 + digits)) / 40) }
+}
+
+// A call that goes over the budget is stopped. The range is narrow, so the search has far to go.
+fn check_work(case: Case, edit rng: Rng) {
+  Case { line, from, to } = case
+  limits = budget(case)
+  bottom = cases.any_int(edit rng)
+  target = Fraction(rng.below(line.slope.denominator), line.slope.denominator)
+  above = Fraction(target.numerator + 1, target.denominator)
+
+  expect tasks.isolated(limits, () => (line.term(from), line.remainder(from))) returns _
+  expect tasks.isolated(limits, () => line.sum(from, to)) returns _
+  expect tasks.isolated(limits, () => line.weighted_sum(from, to)) returns _
+  expect tasks.isolated(limits, () => line.count_on_or_under(from, to, bottom)) returns _
+  expect tasks.isolated(limits, () => line.count_under(from, to, bottom)) returns _
+  expect tasks.isolated(limits, () => line.smallest_remainder(from, to)) returns _
+  expect tasks.isolated(
+    limits,
+    () => line.first_remainder_between(from, to, target, above),
+  ) returns _
+}
+
+test "work grows with digits, at every size of denominator and of run" {
+  var rng = random.new(5)
+  for denominator_digits in 0..63 {
+    for length_digits in 0..63 {
+      denominator = (1 << denominator_digits) + rng.below(1 << denominator_digits)
+      length = (1 << length_digits) + rng.below(1 << length_digits)
+      slope = Fraction(cases.any_int(edit rng), denominator)
+      line = Line { slope, offset: cases.any_fraction(edit rng) }
+      from = -rng.below(length)
+      check_work(Case { line, from, to: from + length }, edit rng)
+    }
+  }
+}
+
+test "so it does for the hardest lines and the longest runs" {
+  var rng = random.new(6)
+  for case in cases.long_cases() { check_work(case, edit rng) }
+}
+
+test "the budget is too small to visit a thousand terms" {
+  sim.allow_panics(1)
+  case = Case { line: Line { slope: cases.pell_slope }, from: 0, to: 1000 }
+  expect tasks.isolated(budget(case), () => sum_by_loop(case)) fails tasks.StopReport { .. }
+}
+
+fn sum_by_loop(case: Case) -> i128 {
+  var total: i128 = 0
+  for x in case.from..case.to { total += case.line.term(x) }
+  total
+}
