@@ -77,4 +77,5 @@ Each of these panics, and is tested to.
 ## What's only tested
 - That the built code does what's proved of its source. Short runs are compared with plain loops in big integers, and so is one of two billion terms in machine integers. Runs of up to 2^64 - 1 terms are checked by a separate, textbook algorithm, and test/headroom.stet tries those that come closest to overflowing.
 - That no other loop visits the terms. tests/work.tests holds each call to a budget that grows with its inputs' digits, at every size of denominator and of run.
+- That a program which imports the package can prove its own claims from these. slow/importer.sh tries that for each call. The gate doesn't run it, so run it after changing a proof.
 - The times above are only measured, by hand.

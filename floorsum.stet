@@ -6,7 +6,8 @@
 
 pub module
 
-// This holds a call that's added later to the same standard, even if it has no claims.
+// This covers a call that's added later too. But it allows a `panic`, and an i128 plus an Int that
+// overflows, so each call also needs its own `claim never panics`.
 must only panic explicitly
 
 part proofs/ticks
