@@ -13,7 +13,6 @@ must only panic explicitly
 part proofs/ticks
 
 import ./division { bits, divide, floor_divide_wide, gcd, quotient_is_unique }
-import ./moments { product_within }
 import ./quotients { Quotients, pieces, ramp_term }
 import ./wide { full_product, high_word, low_word }
 

@@ -73,7 +73,6 @@ pub proof fn counts_are_of_points(line: Line, x: Int, y: Int, bottom: Int) {
   claim (y - bottom < under) == (point < value)
 
   (term, left) = (line.exact_term(x), line.exact_remainder(x))
-  prove under == max(term - Int(left == 0) - bottom + 1, 0)
   point_and_value(y, term, left, line.exact_denominator())
 }
 

@@ -210,9 +210,11 @@ proof fn turn_keeps_bounds(
   tread_in_run(whole, stairs, weight)
   moves_in_tread(stairs, weight, sliver)
   prove grown.pace == scale.pace * sliver.tread - scale.lag
+
+  // A tread that's rounded up adds one more pace.
   prove grown.pace == step - scale.lag + if sliver.flip.is_set() { 0 } else { scale.pace }
   prove grown.is_growing()
-  prove grown.drift() == 8 * step + 13 * scale.pace - 8 * scale.lag
+  prove grown.drift() == 8 * step + 13 * scale.pace - 8 * scale.lag  // With a flip or without.
 
   // The drift grows by enough to cover this turn's move.
   prove grown.drift() >= scale.drift() + 8 * step

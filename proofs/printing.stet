@@ -46,8 +46,5 @@ proof fn split_digits(leading: Int, rest: Int, digits: Int) {
   decreases digits
   claim decimal(leading * 10.power(digits) + rest) == decimal(leading) + zero_padded(rest, digits)
 
-  if digits > 1 {
-    split_digits(leading, rest / 10, digits - 1)
-    prove zero_padded(rest, digits) == zero_padded(rest / 10, digits - 1) + decimal(rest % 10)
-  }
+  if digits > 1 { split_digits(leading, rest / 10, digits - 1) }
 }

@@ -139,7 +139,6 @@ proof fn sums_fit(quotients: Quotients, from: Int, to: Int) {
 
   if from < to {
     sums_fit(quotients, from, to - 1)
-    ramp_term(quotients, to - 1)
     prove -(1 << 127) <= quotients.term(to - 1) <= 1 << 127
     prove -(1 << 190) <= (to - 1) * quotients.term(to - 1) <= 1 << 190
   }
@@ -177,8 +176,6 @@ proof fn reach_is_exact(quotients: Quotients, bottom: Int, speed: Int, reach: Sm
   require reach * speed + left == quotients.exact_margin(bottom)
   claim reach == quotients.exact_reach(bottom)
   claim -(1 << 125) <= quotients.exact_margin(bottom) <= 1 << 125
-
-  product_within(reach, 1 << 61, speed, 1 << 63)
 }
 
 // `start..end` is the part of the run whose terms reach the bottom.

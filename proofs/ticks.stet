@@ -14,8 +14,6 @@ spec fn Line.excess(self) -> Int {
 // That leaves room to lower the line by a tick.
 proof fn shift_fits(line: Line) {
   claim -(1 << 126) < line.shift() - 1 and line.shift() < 1 << 126
-
-  product_within(line.offset.numerator, 1 << 63, line.slope.denominator, Int.max_value())
 }
 
 // The whole ticks in the remainder at x.
