@@ -3,6 +3,8 @@
 // A line's *term* at an integer x is `slope * x + offset`, rounded down. Its *remainder* there is
 // the fraction that the rounding took off. A *run* is the x's in `from..to`, which leaves out `to`,
 // and is empty unless `from < to`.
+//
+// rounded.stet has the calls for other rules than rounding down.
 
 pub module
 
@@ -10,10 +12,11 @@ pub module
 // overflows, so each call also needs its own `claim never panics`.
 must only panic explicitly
 
-part proofs/ticks
+part rounded, proofs/ticks
 
 import ./division { bits, divide, floor_divide_wide, gcd, quotient_is_unique }
 import ./quotients { Quotients, pieces, ramp_term }
+import ./raised { Raised }
 import ./wide { full_product, high_word, low_word }
 
 pub type Wide = wide.Wide

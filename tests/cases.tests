@@ -139,3 +139,49 @@ pub fn edge_case(edit rng: Rng) -> Case {
   to = from + near_power(edit rng, [2, 20, 32, 40, 57, 58, 60, 61])
   Case { line: Line { slope: Fraction(numerator, denominator), offset }, from, to }
 }
+
+// Returns a line that's exactly a half at x, or else whole there. Random lines seldom are either.
+// Its slope's denominator may be too large to double.
+fn line_with_tie(edit rng: Rng, x: Int) -> Line {
+  loop {
+    slope = any_fraction(edit rng)
+    halves = 1 + Int(slope.denominator % 2 == 1 and rng.chance(0.8))
+    denominator = Int.of(i128(slope.denominator) * halves) else continue
+    left = (i128(slope.numerator) * x).floor_mod(slope.denominator) * halves
+    numerator = denominator / 2 * Int(denominator % 2 == 0) - Int(left)
+    return Line { slope, offset: Fraction(numerator, denominator) }
+  }
+}
+
+// Returns runs of up to 2^max_digits terms on either side of a place where the rules differ. There
+// the line is a half, or crosses zero.
+pub fn rounding_cases(max_digits: Int) -> List<Case> {
+  var cases = List<Case>(), rng = random.new(7)
+  for _ in 0..200 {
+    x = any_int(edit rng)
+    cases.push(case_around(edit rng, line_with_tie(edit rng, x), x, max_digits))
+
+    // This one has a half every few terms, if it has any.
+    (parts, factor) = (1 + rng.below(12), 1 + rng.below(highest / 25))
+    slope = Fraction((rng.below(49) - 24) * factor, 2 * parts * factor)
+    offset = Fraction(any_int(edit rng), 1 + rng.below(4))
+    cases.push(case_around(edit rng, Line { slope, offset }, x, max_digits))
+
+    line = any_line(edit rng)
+    rate = i128(line.slope.numerator) * line.offset.denominator
+    if rate == 0 { continue }
+    zero = Int.of(-i128(line.offset.numerator) * line.slope.denominator / rate) else continue
+    cases.push(case_around(edit rng, line, zero, max_digits))
+  }
+
+  cases
+}
+
+fn case_around(edit rng: Rng, line: Line, x: Int, max_digits: Int) -> Case {
+  reach = 1 << rng.below(max_digits + 1)
+  (before, after) = (rng.below(reach), 1 + rng.below(reach))
+  Case { line, from: x.saturating_sub(before), to: x.saturating_add(after) }
+}
+
+// Returns the cases that a plain loop tries under each rule.
+pub fn short_rounding_cases() -> List<Case> { short_cases() + rounding_cases(5) }

@@ -2,7 +2,7 @@
 // the spec, and calls none of the package's functions.
 
 import big { Integer }
-import floorsum { Fraction, Line }
+import floorsum { Fraction, Line, Rule }
 
 pub fn int(n: Int) -> Integer { Integer.from_int(n) }
 
@@ -81,4 +81,24 @@ pub fn first_remainder_between(
   }
 
   none
+}
+
+// Rounds the value's size, and then puts its sign back.
+pub fn rounded_term(line: Line, rule: Rule, x: Int) -> Integer {
+  (value, whole) = (numerator(line, x), denominator(line))
+  sign = value.sign()
+  size = divide(value.mul_int(sign), whole)
+  past_half = size.remainder.mul_int(2).compare(whole)
+  is_odd = not divide(size.quotient, int(2)).remainder.is_zero()
+  goes_away = match rule {
+    :down => sign < 0
+    :up => sign > 0
+    :toward_zero => false
+    :away_from_zero => true
+    :half_up => past_half > 0 or (past_half == 0 and sign > 0)
+    :half_away => past_half >= 0
+    :half_even => past_half > 0 or (past_half == 0 and is_odd)
+  }
+
+  size.quotient.add_int(Int(goes_away and not size.remainder.is_zero())).mul_int(sign)
 }

@@ -1,0 +1,52 @@
+// A line whose terms are rounded by a rule that the caller chooses.
+
+part of floorsum
+
+// Each rule leaves a whole value as it is. These aren't the cases of the prelude's `Round`, whose
+// `up`, `down` and `half_up` go by the sign.
+pub type Rule =
+  | down  // Toward minus infinity.
+  | up    // Toward plus infinity.
+  | toward_zero
+  | away_from_zero
+  | half_up    // To the nearest, and a half goes toward plus infinity.
+  | half_away  // To the nearest, and a half goes away from zero.
+  | half_even  // To the nearest, and a half goes to the even neighbor.
+
+pub data RoundedLine { line: Line, rule: Rule }
+
+pub fn Line.rounded(self, rule: Rule) -> RoundedLine { RoundedLine { line: self, rule } }
+
+// Returns `slope * x + offset`, rounded by the rule.
+pub fn RoundedLine.term(self, x: Int) -> i128 { @raised().divide_at(x).0 }
+
+// Returns the line in whole ticks. Each rule is to raise the value by some ticks, and round down.
+fn RoundedLine.raised(self) -> Raised {
+  base = @line.quotients()
+  Raises { up, half_up, half_down } = raises(base.divisor, @line.in_ticks(@line.offset))
+  match @rule {
+    :down => Raised(base, 0, 0, :negative)
+    :up => Raised(base, up, up, :negative)
+    :toward_zero => Raised(base, 0, up, :negative)
+    :away_from_zero => Raised(base, up, 0, :negative)
+    :half_up => Raised(base, half_up, half_up, :negative)
+    :half_away => Raised(base, half_up, half_down, :negative)
+    :half_even => Raised(base, half_down, half_up, :odd)
+  }
+}
+
+// The ticks to raise a value by, so that it rounds up, or to the nearest with a half going up or
+// down.
+data Raises { up: Int, half_up: Int, half_down: Int }
+
+// Every value has the offset's part of a tick. So a value can be whole only if there's no such
+// part, and a half only if that's what is left over from half the divisor.
+inline fn raises(divisor: Denominator, offset: Ticks) -> Raises {
+  (half, excess, lack) = (divisor / 2, offset.excess, offset.denominator - offset.excess)
+  up = divisor - Int(excess == 0)
+  if divisor % 2 == 0 {
+    Raises { up, half_up: half, half_down: half - Int(excess == 0) }
+  } else {
+    Raises { up, half_up: half + Int(excess >= lack), half_down: half + Int(excess > lack) }
+  }
+}
