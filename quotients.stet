@@ -228,7 +228,7 @@ inline fn Quotients.cycle(self, from: Int, to: Int, origin: Int) -> Cycle {
 
 // Returns the part of the run whose terms are at least `bottom`. If it's empty, its ends may not
 // fit in Ints.
-inline fn Quotients.part_that_reaches(self, from: Int, to: Int, bottom: Int) -> (i128, i128) {
+pub inline fn Quotients.part_that_reaches(self, from: Int, to: Int, bottom: Int) -> (i128, i128) {
   claim @reaches_in(from, to, bottom, result.0, result.1)
 
   margin = @margin(bottom)

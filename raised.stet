@@ -1,7 +1,9 @@
 // Quotients whose numerators are raised before they're rounded down. The amount may depend on the
 // sign or the parity that a term has before it's raised, which is enough for any rounding rule.
 
+import ./halved { Halved }
 import ./quotients { Quotients }
+import ./wide { Wide }
 
 // The terms of the base that get the other raise.
 pub type Exception = negative | odd
@@ -30,3 +32,49 @@ pub inline fn Raised.divide_at(self, x: Int) -> (i128, Int) {
   if remainder < @base.divisor - raise { return (term, remainder) }
   (term + 1, remainder - @base.divisor)
 }
+
+pub fn Raised.sum(self, from: Int, to: Int) -> Wide {
+  if @goes_by_parity() {
+    return @up_to_odd().sum(from, to).add(@up_to_even().sum(from, to))
+  }
+
+  Sides { before, cut, after } = @sides(from, to)
+  @by(before).sum(from, cut).add(@by(after).sum(cut, to))
+}
+
+pub fn Raised.weighted_sum(self, from: Int, to: Int) -> Wide {
+  if @goes_by_parity() {
+    return @up_to_odd().weighted_sum(from, to).add(@up_to_even().weighted_sum(from, to))
+  }
+
+  Sides { before, cut, after } = @sides(from, to)
+  @by(before).weighted_sum(from, cut).add(@by(after).weighted_sum(cut, to))
+}
+
+inline fn Raised.by(self, raise: i128) -> Quotients {
+  Quotients(@base.rate, @base.shift + raise, @base.divisor)
+}
+
+// A line crosses zero at most once, so a run has one raise before some cut, and one from there on.
+data Sides { before: Int, cut: Int, after: Int }
+
+fn Raised.sides(self, from: Int, to: Int) -> Sides {
+  if @usual == @other or from >= to { return Sides { before: @usual, cut: to, after: @usual } }
+
+  (start, end) = @base.part_that_reaches(from, to, bottom: 0)
+  if @base.rate > 0 {
+    Sides { before: @other, cut: Int(min(start, to)), after: @usual }
+  } else {
+    Sides { before: @usual, cut: Int(max(end, from)), after: @other }
+  }
+}
+
+inline fn Raised.goes_by_parity(self) -> Bool { @exception == :odd and @usual != @other }
+
+// As a numerator rises from 0, its term steps up to an odd number and to an even one by turns. Each
+// kind of step comes once in twice the divisor, and the term is the count of both kinds.
+inline fn Raised.up_to_odd(self) -> Halved {
+  Halved { whole: @by(i128(@base.divisor) + i128(@usual)) }
+}
+
+inline fn Raised.up_to_even(self) -> Halved { Halved { whole: @by(@other) } }

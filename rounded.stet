@@ -20,6 +20,14 @@ pub fn Line.rounded(self, rule: Rule) -> RoundedLine { RoundedLine { line: self,
 // Returns `slope * x + offset`, rounded by the rule.
 pub fn RoundedLine.term(self, x: Int) -> i128 { @raised().divide_at(x).0 }
 
+// Adds up the terms of a run.
+pub fn RoundedLine.sum(self, from: Int, to: Int) -> Wide { @raised().sum(from, to) }
+
+// Adds up the terms of a run, each multiplied by its x.
+pub fn RoundedLine.weighted_sum(self, from: Int, to: Int) -> Wide {
+  @raised().weighted_sum(from, to)
+}
+
 // Returns the line in whole ticks. Each rule is to raise the value by some ticks, and round down.
 fn RoundedLine.raised(self) -> Raised {
   base = @line.quotients()

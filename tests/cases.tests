@@ -185,3 +185,31 @@ fn case_around(edit rng: Rng, line: Line, x: Int, max_digits: Int) -> Case {
 
 // Returns the cases that a plain loop tries under each rule.
 pub fn short_rounding_cases() -> List<Case> { short_cases() + rounding_cases(5) }
+
+pub fn long_rounding_cases() -> List<Case> { long_cases() + rounding_cases(62) }
+
+// These are the runs in the ticket that added the rules.
+pub const crossing = Case {
+  line: Line { slope: Fraction(-3, 4), offset: Fraction(5, 2) },
+  from: -2,
+  to: 9,
+}
+
+pub const bill = Case { line: Line { slope: Fraction(7, 24) }, from: 0, to: 5_000_000_000 }
+pub const refund = Case { ..bill, line: Line { slope: Fraction(-7, 24) } }
+
+pub const drawdown = Case {
+  ..bill,
+  line: Line { slope: Fraction(-7, 24), offset: Fraction(1_000_000_000) },
+}
+
+pub const all_halves = Case {
+  line: Line { slope: Fraction(2), offset: Fraction(1, 2) },
+  from: lowest,
+  to: highest,
+}
+
+pub const widest = Case {
+  ..all_halves,
+  line: Line { slope: Fraction(lowest, highest), offset: Fraction(1, 2) },
+}

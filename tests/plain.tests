@@ -102,3 +102,14 @@ pub fn rounded_term(line: Line, rule: Rule, x: Int) -> Integer {
 
   size.quotient.add_int(Int(goes_away and not size.remainder.is_zero())).mul_int(sign)
 }
+
+// Returns the sum and the weighted sum.
+pub fn rounded_sums(line: Line, rule: Rule, from: Int, to: Int) -> (Integer, Integer) {
+  var total = int(0), weighted = int(0)
+  for x in from..to {
+    rounded = rounded_term(line, rule, x)
+    (total, weighted) = (total.add(rounded), weighted.add(rounded.mul_int(x)))
+  }
+
+  (total, weighted)
+}

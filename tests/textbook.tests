@@ -2,7 +2,7 @@
 // plain loop, and is itself checked against one. It calls none of the package's functions.
 
 import big { Integer }
-import floorsum { Fraction, Line }
+import floorsum { Fraction, Line, Rule }
 import ./plain { divide, int }
 
 // The sums of t, i * t and t * t, where t is the term at i.
@@ -91,4 +91,61 @@ pub fn has_match(line: Line, from: Int, to: Int, low: Fraction, high: Fraction) 
 
 fn clamp(n: Integer, limit: Integer) -> Integer {
   if n.sign() < 0 { int(0) } else if n.compare(limit) > 0 { limit } else { n }
+}
+
+// Returns the part of a run where the line is negative, and then the rest. It finds them by
+// bisection.
+fn split_by_sign(line: Line, from: Int, to: Int) -> ((Int, Int), (Int, Int)) {
+  is_rising = line.slope.numerator >= 0
+  var low = from, high = max(from, to)
+  while low < high {
+    middle = Int((i128(low) + high) >> 1)
+    is_past = (plain.numerator(line, middle).sign() >= 0) == is_rising
+    if is_past { high = middle } else { low = middle + 1 }
+  }
+
+  if is_rising { ((from, low), (low, to)) } else { ((low, to), (from, low)) }
+}
+
+// Returns the sum and the weighted sum of `(2 * numerator + shift) / modulus`, rounded down.
+fn doubled_sums(
+  line: Line,
+  run: (Int, Int),
+  shift: Integer,
+  modulus: Integer,
+) -> (Integer, Integer) {
+  (from, to) = run
+  start = plain.numerator(line, from).mul_int(2).add(shift)
+  step = plain.numerator(line, 1).sub(plain.numerator(line, 0)).mul_int(2)
+  found = sums(int(to).sub_int(from), step, start, modulus)
+  (found.terms, found.weighted.add(found.terms.mul_int(from)))
+}
+
+// Returns what to add to twice the numerator, so that rounding down follows the rule. For half
+// even, that leaves out the halves that go down.
+fn rule_shift(rule: Rule, is_negative: Bool, whole: Integer) -> Integer {
+  almost_one = whole.mul_int(2).sub_int(1)
+  match rule {
+    :down => int(0)
+    :up => almost_one
+    :toward_zero => if is_negative { almost_one } else { int(0) }
+    :away_from_zero => if is_negative { int(0) } else { almost_one }
+    :half_up | :half_even => whole
+    :half_away => whole.sub_int(Int(is_negative))
+  }
+}
+
+// Returns the sum and the weighted sum.
+pub fn rounded_sums(line: Line, rule: Rule, from: Int, to: Int) -> (Integer, Integer) {
+  whole = plain.denominator(line)
+  (negative, rest) = split_by_sign(line, from, to)
+  below = doubled_sums(line, negative, rule_shift(rule, true, whole), whole.mul_int(2))
+  above = doubled_sums(line, rest, rule_shift(rule, false, whole), whole.mul_int(2))
+  (total, weighted) = (below.0.add(above.0), below.1.add(above.1))
+  if rule != :half_even { return (total, weighted) }
+
+  // These two differ at just the values that are a half more than an even number.
+  with_halves = doubled_sums(line, (from, to), whole.mul_int(3), whole.mul_int(4))
+  without = doubled_sums(line, (from, to), whole.mul_int(3).sub_int(1), whole.mul_int(4))
+  (total.sub(with_halves.0).add(without.0), weighted.sub(with_halves.1).add(without.1))
 }
