@@ -143,16 +143,23 @@ inline fn Line.remainder_of(self, ticks: Int) -> Remainder {
     return Remainder { numerator: ticks, denominator: @slope.denominator }
   }
 
+  (per_tick, part) = @tick_scale()
+  Remainder {
+    numerator: full_product(ticks, per_tick) + part,
+    denominator: full_product(@slope.denominator, per_tick),
+  }
+}
+
+// Returns the numerators of a tick and of the offset's part of one, over the least common multiple
+// of the line's two denominators.
+inline fn Line.tick_scale(self) -> (Int, Int) {
   // The common factor divides the excess too.
   common = gcd(@slope.denominator, @offset.denominator)
   (per_tick, _) = divide(@offset.denominator, common)
   (part, _) = divide(@in_ticks(@offset).excess, common)
   proof factor_divides_excess(self, common)
   prove per_tick * common == @offset.denominator and part * common == @excess()
-  Remainder {
-    numerator: full_product(ticks, per_tick) + part,
-    denominator: full_product(@slope.denominator, per_tick),
-  }
+  (per_tick, part)
 }
 
 // Adds up the terms of a run.

@@ -51,6 +51,16 @@ pub fn Raised.weighted_sum(self, from: Int, to: Int) -> Wide {
   @by(before).weighted_sum(from, cut).add(@by(after).weighted_sum(cut, to))
 }
 
+// Adds up what `divide_at` leaves of each numerator in the run.
+pub fn Raised.total_left(self, from: Int, to: Int) -> Wide {
+  if from >= to { return Wide.of(0) }
+
+  count = i128(to) - from
+  sum_of_xs = (count * (i128(from) + to - 1)) >> 1
+  numerators = Wide.product(@base.rate, sum_of_xs).add(Wide.product(@base.shift, count))
+  numerators.add(@sum(from, to).mul(-@base.divisor))
+}
+
 inline fn Raised.by(self, raise: i128) -> Quotients {
   Quotients(@base.rate, @base.shift + raise, @base.divisor)
 }

@@ -17,8 +17,32 @@ pub data RoundedLine { line: Line, rule: Rule }
 
 pub fn Line.rounded(self, rule: Rule) -> RoundedLine { RoundedLine { line: self, rule } }
 
+// An exact value less its rounded term, so it's between -1 and 1. It has a Remainder's denominator.
+pub data Difference { numerator: i128, denominator: i128 }
+
+pub Difference is Shown {
+  fn text(self) -> Text { "{@numerator}/{@denominator}" }
+}
+
+// A sum of differences, over the denominator that they share.
+pub data TotalDifference { numerator: Wide, denominator: i128 }
+
+pub TotalDifference is Shown {
+  fn text(self) -> Text { "{@numerator}/{@denominator}" }
+}
+
 // Returns `slope * x + offset`, rounded by the rule.
 pub fn RoundedLine.term(self, x: Int) -> i128 { @raised().divide_at(x).0 }
+
+// Returns the line's value at x, less its term. That's negative if the rule rounded up.
+pub fn RoundedLine.difference(self, x: Int) -> Difference {
+  (_, ticks) = @raised().divide_at(x)
+  (per_tick, part) = @line.tick_scale()
+  Difference {
+    numerator: full_product(ticks, per_tick) + part,
+    denominator: full_product(@line.slope.denominator, per_tick),
+  }
+}
 
 // Adds up the terms of a run.
 pub fn RoundedLine.sum(self, from: Int, to: Int) -> Wide { @raised().sum(from, to) }
@@ -26,6 +50,16 @@ pub fn RoundedLine.sum(self, from: Int, to: Int) -> Wide { @raised().sum(from, t
 // Adds up the terms of a run, each multiplied by its x.
 pub fn RoundedLine.weighted_sum(self, from: Int, to: Int) -> Wide {
   @raised().weighted_sum(from, to)
+}
+
+// Adds up the differences of a run, which is what rounding cost.
+pub fn RoundedLine.total_difference(self, from: Int, to: Int) -> TotalDifference {
+  ticks = @raised().total_left(from, to)
+  (per_tick, part) = @line.tick_scale()
+  TotalDifference {
+    numerator: ticks.mul(per_tick).add(Wide.product(max(i128(to) - from, 0), part)),
+    denominator: full_product(@line.slope.denominator, per_tick),
+  }
 }
 
 // Returns the line in whole ticks. Each rule is to raise the value by some ticks, and round down.

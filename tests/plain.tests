@@ -113,3 +113,14 @@ pub fn rounded_sums(line: Line, rule: Rule, from: Int, to: Int) -> (Integer, Int
 
   (total, weighted)
 }
+
+// The difference at x is this over `denominator(line)`.
+pub fn difference(line: Line, rule: Rule, x: Int) -> Integer {
+  numerator(line, x).sub(rounded_term(line, rule, x).mul(denominator(line)))
+}
+
+pub fn total_difference(line: Line, rule: Rule, from: Int, to: Int) -> Integer {
+  var total = int(0)
+  for x in from..to { total = total.add(difference(line, rule, x)) }
+  total
+}
