@@ -1,4 +1,4 @@
-// Sums over quotients whose divisor is doubled, and so may not fit an Int.
+// Sums and searches over quotients whose divisor is doubled, and so may not fit an Int.
 //
 // From one even x to the next, the numerator goes up by twice the rate. That cancels the doubling,
 // so the even x's make ordinary quotients, and so do the odd ones.
@@ -24,12 +24,35 @@ pub fn Halved.weighted_sum(self, from: Int, to: Int) -> Wide {
   evens.add(odds).mul(2).add(extra)
 }
 
+// Returns the first x in the run whose remainder, over twice the divisor, is from `low` to `high`.
+pub fn Halved.find_between(self, from: Int, to: Int, low: i128, high: i128) -> Int? {
+  even = @find_with_parity(0, from, to, low, high)
+  @find_with_parity(1, from, even else to, low, high) else even
+}
+
+fn Halved.find_with_parity(
+  self,
+  parity: Parity,
+  from: Int,
+  to: Int,
+  low: i128,
+  high: i128,
+) -> Int? {
+  // Halving the numerators takes the same last bit off each remainder.
+  bit = @numerator(parity).floor_mod(2)
+  (fewest, most) = ((low - bit + 1) >> 1, (high - bit) >> 1)
+  at = try @every_other(parity).find_between(index(from, parity), index(to, parity), fewest, most)
+  2 * at + parity
+}
+
 type Parity = Int where 0 <= it <= 1
 
 // Returns quotients whose term at i is this one's at `2 * i + parity`.
 inline fn Halved.every_other(self, parity: Parity) -> Quotients {
-  Quotients(@whole.rate, (@whole.shift + i128(@whole.rate * parity)) >> 1, @whole.divisor)
+  Quotients(@whole.rate, @numerator(parity) >> 1, @whole.divisor)
 }
+
+inline fn Halved.numerator(self, x: Parity) -> i128 { @whole.shift + i128(@whole.rate * x) }
 
 // Returns the first i for which `2 * i + parity` is at least x.
 inline fn index(x: Int, parity: Parity) -> Int {

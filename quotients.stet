@@ -212,6 +212,13 @@ pub fn Quotients.find_remainder(self, from: Int, to: Int, low: Int, high: Int) -
   at
 }
 
+// The same, for limits of any size and in either order.
+pub fn Quotients.find_between(self, from: Int, to: Int, low: i128, high: i128) -> Int? {
+  (fewest, most) = (max(low, 0), min(high, @divisor - 1))
+  if fewest > most { return none }
+  @find_remainder(from, to, Int(fewest), Int(most))
+}
+
 // Returns a run's remainders, less `origin` and modulo the divisor. They repeat after `divisor`
 // terms, so a search needn't look any further.
 inline fn Quotients.cycle(self, from: Int, to: Int, origin: Int) -> Cycle {

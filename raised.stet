@@ -61,6 +61,32 @@ pub fn Raised.total_left(self, from: Int, to: Int) -> Wide {
   numerators.add(@sum(from, to).mul(-@base.divisor))
 }
 
+// Returns the first x in the run of whose numerator `divide_at` leaves from `low` to `high`.
+pub fn Raised.find_left(self, from: Int, to: Int, low: i128, high: i128) -> Int? {
+  if @goes_by_parity() {
+    // What's left is counted from the last step up, and the next one ends that term.
+    (even_high, odd_high) =
+      (min(high, @base.divisor - 1 - @usual), min(high, @base.divisor - 1 - @other))
+    even = @up_to_even().find_between(from, to, low + i128(@other), even_high + i128(@other))
+    odd = @up_to_odd().find_between(from, even else to, low + i128(@usual), odd_high + i128(@usual))
+    return odd else even
+  }
+
+  Sides { before, cut, after } = @sides(from, to)
+  @find_on_side(before, from, cut, low, high) else @find_on_side(after, cut, to, low, high)
+}
+
+inline fn Raised.find_on_side(
+  self,
+  raise: i128,
+  from: Int,
+  to: Int,
+  low: i128,
+  high: i128,
+) -> Int? {
+  @by(raise).find_between(from, to, low + raise, high + raise)
+}
+
 inline fn Raised.by(self, raise: i128) -> Quotients {
   Quotients(@base.rate, @base.shift + raise, @base.divisor)
 }

@@ -62,6 +62,23 @@ pub fn RoundedLine.total_difference(self, from: Int, to: Int) -> TotalDifference
   }
 }
 
+// Returns the first x in a run whose difference is at least `low` and at most `high`, or none if
+// there's no such x.
+pub fn RoundedLine.first_difference_between(
+  self,
+  from: Int,
+  to: Int,
+  low: Fraction,
+  high: Fraction,
+) -> Int? {
+  // As with a remainder, a limit moves in by a tick if the offset's part of one would take a
+  // difference past it.
+  (offset, lower, upper) = (@line.in_ticks(@line.offset), @line.in_ticks(low), @line.in_ticks(high))
+  fewest = lower.whole + i128(Int(offset.has_smaller_part(lower)))
+  most = upper.whole - i128(Int(upper.has_smaller_part(offset)))
+  @raised().find_left(from, to, fewest, most)
+}
+
 // Returns the line in whole ticks. Each rule is to raise the value by some ticks, and round down.
 fn RoundedLine.raised(self) -> Raised {
   base = @line.quotients()

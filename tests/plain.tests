@@ -124,3 +124,21 @@ pub fn total_difference(line: Line, rule: Rule, from: Int, to: Int) -> Integer {
   for x in from..to { total = total.add(difference(line, rule, x)) }
   total
 }
+
+pub fn first_difference_between(
+  line: Line,
+  rule: Rule,
+  from: Int,
+  to: Int,
+  low: Fraction,
+  high: Fraction,
+) -> Int? {
+  whole = denominator(line)
+  for x in from..to {
+    left = difference(line, rule, x)
+    if left.mul_int(low.denominator).compare(whole.mul_int(low.numerator)) < 0 { continue }
+    if left.mul_int(high.denominator).compare(whole.mul_int(high.numerator)) <= 0 { return x }
+  }
+
+  none
+}

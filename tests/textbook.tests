@@ -149,3 +149,43 @@ pub fn rounded_sums(line: Line, rule: Rule, from: Int, to: Int) -> (Integer, Int
   without = doubled_sums(line, (from, to), whole.mul_int(3).sub_int(1), whole.mul_int(4))
   (total.sub(with_halves.0).add(without.0), weighted.sub(with_halves.1).add(without.1))
 }
+
+// Whether twice some numerator in the run is from `range.0` to `range.1`, modulo the modulus.
+fn meets(line: Line, run: (Int, Int), range: (Integer, Integer), modulus: Integer) -> Bool {
+  from_low = doubled_sums(line, run, int(0).sub(range.0), modulus).0
+  past_high = doubled_sums(line, run, int(-1).sub(range.1), modulus).0
+  from_low.compare(past_high) > 0
+}
+
+fn overlap(a: (Integer, Integer), b: (Integer, Integer)) -> (Integer, Integer) {
+  (if a.0.compare(b.0) > 0 { a.0 } else { b.0 }, if a.1.compare(b.1) < 0 { a.1 } else { b.1 })
+}
+
+pub fn has_difference_between(
+  line: Line,
+  rule: Rule,
+  from: Int,
+  to: Int,
+  low: Fraction,
+  high: Fraction,
+) -> Bool {
+  // All of these count in halves of the line's denominator.
+  half = plain.denominator(line)
+  one = half.mul_int(2)
+  wanted = (
+    floor_div(one.mul_int(low.numerator).add_int(low.denominator - 1), low.denominator),
+    floor_div(one.mul_int(high.numerator), high.denominator),
+  )
+
+  if rule == :half_even {
+    // An even term may be a half away, and an odd one has to be nearer.
+    return meets(line, (from, to), overlap(wanted, (half.mul_int(-1), half)), one.mul_int(2))
+      or meets(line, (from, to), overlap(wanted, (int(1).sub(half), half.sub_int(1))), one)
+  }
+
+  (negative, rest) = split_by_sign(line, from, to)
+  [(negative, true), (rest, false)].any(((run, is_negative)) => {
+    least = rule_shift(rule, is_negative, half).mul_int(-1)
+    meets(line, run, overlap(wanted, (least, least.add(one).sub_int(1))), one)
+  })
+}
