@@ -1,6 +1,6 @@
 // Times each call on random lines, for runs of a few sizes.
 
-import floorsum { Fraction, Line }
+import floorsum { Fraction, Line, Rule }
 import random { Rng }
 import extra/timing
 
@@ -40,6 +40,21 @@ fn main() {
       bench.time("first_remainder_between", inputs, case => {
         case.line.first_remainder_between(0, case.count, case.low, case.high)
       })
+
+      for rule in [Rule.half_up, Rule.half_away, Rule.half_even] {
+        bench.time("{rule} sum", inputs, case => case.line.rounded(rule).sum(0, case.count))
+        bench.time("{rule} weighted_sum", inputs, case => {
+          case.line.rounded(rule).weighted_sum(0, case.count)
+        })
+
+        bench.time("{rule} total_difference", inputs, case => {
+          case.line.rounded(rule).total_difference(0, case.count)
+        })
+
+        bench.time("{rule} first_difference_between", inputs, case => {
+          case.line.rounded(rule).first_difference_between(0, case.count, case.low, case.high)
+        })
+      }
 
       bench.time("text", sums, sum => sum.text())
     })

@@ -3,17 +3,17 @@
 //
 // A test's CPU time is simulated from the work that it does, so it's the same on every machine.
 
-import floorsum { Fraction, Line }
+import floorsum { Fraction, Line, Rule }
 import random { Rng }
 import sim
 import tasks
 import ./cases { Case }
 
-// This is about three times what the slowest call takes.
-fn budget(case: Case) -> tasks.Limits {
+// This is about three times what the slowest call takes, if it goes over its run once.
+fn budget(case: Case, passes: Int = 1) -> tasks.Limits {
   pieces = 1 + Int(max(i128(case.to) - case.from, 0) >> 59)
   digits = case.line.slope.denominator.bit_width()
-  tasks.Limits { cpu: :total(2us + 1us * (pieces * (10 + digits)) / 40) }
+  tasks.Limits { cpu: :total(2us + 1us * (passes * pieces * (10 + digits)) / 40) }
 }
 
 // A call that goes over the budget is stopped. The range is narrow, so the search has far to go.
@@ -36,8 +36,32 @@ fn check_work(case: Case, edit rng: Rng) {
   ) returns _
 }
 
+// Half even goes over a run the most times, which is six for a weighted sum.
+fn check_rounded_work(case: Case, edit rng: Rng) {
+  Case { line, from, to } = case
+  limits = budget(case, passes: 6)
+  target =
+    Fraction(rng.below(line.slope.denominator) - line.slope.denominator / 2, line.slope.denominator)
+  above = Fraction(target.numerator + 1, target.denominator)
+
+  for rule in Rule.all {
+    rounded = line.rounded(rule)
+    expect tasks.isolated(
+      budget(case),
+      () => (rounded.term(from), rounded.difference(from)),
+    ) returns _
+    expect tasks.isolated(limits, () => rounded.sum(from, to)) returns _
+    expect tasks.isolated(limits, () => rounded.weighted_sum(from, to)) returns _
+    expect tasks.isolated(limits, () => rounded.total_difference(from, to)) returns _
+    expect tasks.isolated(
+      limits,
+      () => rounded.first_difference_between(from, to, target, above),
+    ) returns _
+  }
+}
+
 test "work grows with digits, at every size of denominator and of run" {
-  var rng = random.new(5)
+  var rng = random.new(5), rounded_rng = random.new(11)
   for denominator_digits in 0..63 {
     for length_digits in 0..63 {
       denominator = (1 << denominator_digits) + rng.below(1 << denominator_digits)
@@ -46,6 +70,7 @@ test "work grows with digits, at every size of denominator and of run" {
       line = Line { slope, offset: cases.any_fraction(edit rng) }
       from = -rng.below(length)
       check_work(Case { line, from, to: from + length }, edit rng)
+      check_rounded_work(Case { line, from, to: from + length }, edit rounded_rng)
     }
   }
 }
@@ -55,10 +80,18 @@ test "so it does for the hardest lines and the longest runs" {
   for case in cases.long_cases() { check_work(case, edit rng) }
 }
 
+test "and under each rule, where a line has halves or crosses zero" {
+  var rng = random.new(12)
+  for case in cases.long_rounding_cases() { check_rounded_work(case, edit rng) }
+}
+
 test "the budget is too small to visit a thousand terms" {
-  sim.allow_panics(1)
+  sim.allow_panics(2)
   case = Case { line: Line { slope: cases.pell_slope }, from: 0, to: 1000 }
   expect tasks.isolated(budget(case), () => sum_by_loop(case)) fails tasks.StopReport { .. }
+  expect tasks.isolated(budget(case, passes: 6), () => sum_by_loop(case)) fails tasks.StopReport {
+    ..,
+  }
 }
 
 fn sum_by_loop(case: Case) -> i128 {
