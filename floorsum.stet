@@ -12,7 +12,7 @@ pub module
 // overflows, so each call also needs its own `claim never panics`.
 must only panic explicitly
 
-part rounded, proofs/ticks
+part rounded, proofs/rounded, proofs/ticks
 
 import ./division { bits, divide, floor_divide_wide, gcd, quotient_is_unique }
 import ./quotients { Quotients, pieces, ramp_term }
@@ -153,12 +153,15 @@ inline fn Line.remainder_of(self, ticks: Int) -> Remainder {
 // Returns the numerators of a tick and of the offset's part of one, over the least common multiple
 // of the line's two denominators.
 inline fn Line.tick_scale(self) -> (Int, Int) {
+  spec factor = @slope.denominator.gcd(@offset.denominator)
+  claim 0 <= result.1 < result.0
+  claim result.0 * factor == @offset.denominator and result.1 * factor == @excess()
+
   // The common factor divides the excess too.
   common = gcd(@slope.denominator, @offset.denominator)
   (per_tick, _) = divide(@offset.denominator, common)
   (part, _) = divide(@in_ticks(@offset).excess, common)
   proof factor_divides_excess(self, common)
-  prove per_tick * common == @offset.denominator and part * common == @excess()
   (per_tick, part)
 }
 

@@ -14,14 +14,49 @@ pub type Raised {
   pub readonly other: Int,
   pub readonly exception: Exception,
 }
+  claim 0 <= @usual <= @base.divisor and 0 <= @other <= @base.divisor
+  claim @base.shift + 2 * @base.divisor < 1 << 126  // So that it has room to be raised.
 
 pub inline fn Raised.new(base: Quotients, usual: Int, other: Int, exception: Exception) -> Raised {
+  proved require 0 <= usual <= base.divisor and 0 <= other <= base.divisor
+  proved require base.shift + 2 * base.divisor < 1 << 126
+
   Raised { base, usual, other, exception }
+}
+
+pub spec fn Raised.raise_at(self, x: Int) -> Int {
+  is_exception = match @exception {
+    :negative => @base.term(x) < 0
+    :odd => @base.term(x) % 2 != 0
+  }
+
+  if is_exception { @other } else { @usual }
+}
+
+pub spec fn Raised.goes_up(self, x: Int) -> Bool {
+  @base.remainder(x) + @raise_at(x) >= @base.divisor
+}
+
+pub spec fn Raised.term(self, x: Int) -> Int {
+  opaque
+  @base.term(x) + Int(@goes_up(x))
+}
+
+// This is the base's numerator, less the divisor times the term.
+pub spec fn Raised.left(self, x: Int) -> Int {
+  opaque
+
+  claim -@base.divisor <= result < @base.divisor
+
+  if @goes_up(x) { @base.remainder(x) - @base.divisor } else { @base.remainder(x) }
 }
 
 // Returns the term at x, and what's left of the base's numerator, which is negative if the term
 // went up.
 pub inline fn Raised.divide_at(self, x: Int) -> (i128, Int) {
+  claim result.0 == @term(x) and result.1 == @left(x)
+  claim never panics
+
   (term, remainder) = @base.divide_at(x)
   is_exception = match @exception {
     :negative => term < 0

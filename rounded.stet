@@ -15,13 +15,21 @@ pub type Rule =
 
 pub data RoundedLine { line: Line, rule: Rule }
 
-pub fn Line.rounded(self, rule: Rule) -> RoundedLine { RoundedLine { line: self, rule } }
+pub fn Line.rounded(self, rule: Rule) -> RoundedLine {
+  claim result.line == self and result.rule == rule
+
+  RoundedLine { line: self, rule }
+}
 
 // An exact value less its rounded term, so it's between -1 and 1. It has a Remainder's denominator.
 pub data Difference { numerator: i128, denominator: i128 }
 
 pub Difference is Shown {
-  fn text(self) -> Text { "{@numerator}/{@denominator}" }
+  fn text(self) -> Text {
+    claim result == signed_decimal(@numerator) + "/" + signed_decimal(@denominator)
+
+    "{@numerator}/{@denominator}"
+  }
 }
 
 // A sum of differences, over the denominator that they share.
@@ -31,12 +39,64 @@ pub TotalDifference is Shown {
   fn text(self) -> Text { "{@numerator}/{@denominator}" }
 }
 
+// Whether the rule rounds up a value that's `below`, and then `left / denominator` more.
+pub spec fn Rule.goes_up(self, below: Int, left: Int, denominator: Int) -> Bool {
+  (is_half, is_past_half) = (2 * left == denominator, 2 * left > denominator)
+  match self {
+    :down => false
+    :up => left > 0
+    :toward_zero => left > 0 and below < 0
+    :away_from_zero => left > 0 and below >= 0
+    :half_up => is_past_half or is_half
+    :half_away => is_past_half or (is_half and below >= 0)
+    :half_even => is_past_half or (is_half and below % 2 != 0)
+  }
+}
+
+pub spec fn RoundedLine.exact_term(self, x: Int) -> Int {
+  opaque
+  below = @line.exact_term(x)
+  below + Int(@rule.goes_up(below, @line.exact_remainder(x), @line.exact_denominator()))
+}
+
+// The difference at x is this over the line's `exact_denominator()`.
+pub spec fn RoundedLine.exact_difference(self, x: Int) -> Int {
+  opaque
+  @line.exact_numerator(x) - @exact_term(x) * @line.exact_denominator()
+}
+
+// The fraction `numerator / denominator` is `exact` over `exact_denominator()`, and its denominator
+// is the least common multiple of the line's two.
+pub spec fn Line.is_fraction(self, exact: Int, numerator: Int, denominator: Int) -> Bool {
+  factor = @slope.denominator.gcd(@offset.denominator)
+  factor > 0 and numerator * factor == exact and denominator * factor == @exact_denominator()
+}
+
 // Returns `slope * x + offset`, rounded by the rule.
-pub fn RoundedLine.term(self, x: Int) -> i128 { @raised().divide_at(x).0 }
+pub fn RoundedLine.term(self, x: Int) -> i128 {
+  claim result == @exact_term(x)
+  claim takes_few_steps(@line, max_pieces: 0)
+  claim never panics
+  claim terminates
+  claim never allocates
+
+  raised = @raised()
+  proof round_in_ticks(self, raised, x)
+  raised.divide_at(x).0
+}
 
 // Returns the line's value at x, less its term. That's negative if the rule rounded up.
 pub fn RoundedLine.difference(self, x: Int) -> Difference {
-  (_, ticks) = @raised().divide_at(x)
+  claim @line.is_fraction(@exact_difference(x), result.numerator, result.denominator)
+  claim -result.denominator < result.numerator < result.denominator
+  claim takes_few_steps(@line, max_pieces: 0)
+  claim never panics
+  claim terminates
+  claim never allocates
+
+  raised = @raised()
+  proof round_in_ticks(self, raised, x)
+  (_, ticks) = raised.divide_at(x)
   (per_tick, part) = @line.tick_scale()
   Difference {
     numerator: full_product(ticks, per_tick) + part,
@@ -81,6 +141,10 @@ pub fn RoundedLine.first_difference_between(
 
 // Returns the line in whole ticks. Each rule is to raise the value by some ticks, and round down.
 fn RoundedLine.raised(self) -> Raised {
+  claim @has_raised(result)
+  claim never panics
+
+  proof room_to_raise(@line)
   base = @line.quotients()
   Raises { up, half_up, half_down } = raises(base.divisor, @line.in_ticks(@line.offset))
   match @rule {
@@ -101,6 +165,11 @@ data Raises { up: Int, half_up: Int, half_down: Int }
 // Every value has the offset's part of a tick. So a value can be whole only if there's no such
 // part, and a half only if that's what is left over from half the divisor.
 inline fn raises(divisor: Denominator, offset: Ticks) -> Raises {
+  proved require 0 <= offset.excess < offset.denominator
+  claim result.up == divisor - Int(offset.excess == 0)
+  claim result.half_up == half_raise(divisor, offset.excess, offset.denominator, true)
+  claim result.half_down == half_raise(divisor, offset.excess, offset.denominator, false)
+
   (half, excess, lack) = (divisor / 2, offset.excess, offset.denominator - offset.excess)
   up = divisor - Int(excess == 0)
   if divisor % 2 == 0 {

@@ -1,0 +1,62 @@
+// Why raising a line by whole ticks, and then rounding down, follows each rule.
+
+part of floorsum
+
+proof fn room_to_raise(line: Line) { claim line.shift() + 2 * line.slope.denominator < 1 << 126 }
+
+// This is what `raises` works out. A value has `excess / denominator` of a tick left over.
+spec fn half_raise(divisor: Int, excess: Int, denominator: Int, halves_go_up: Bool) -> Int {
+  spare = if divisor % 2 == 0 { excess } else { 2 * excess - denominator }
+  reaches_half = spare > 0 or (spare == 0 and halves_go_up)
+  (divisor + 1) / 2 - 1 + Int(reaches_half)
+}
+
+spec fn RoundedLine.has_raised(self, raised: Raised) -> Bool {
+  (divisor, excess) = (@line.slope.denominator, @line.excess())
+  up = divisor - Int(excess == 0)
+  half_up = half_raise(divisor, excess, @line.offset.denominator, true)
+  half_down = half_raise(divisor, excess, @line.offset.denominator, false)
+  @line.has_quotients(raised.base, 0)
+    and (raised.exception == :odd) == (@rule == :half_even)
+    and match @rule {
+      :down => raised.usual == 0 and raised.other == 0
+      :up => raised.usual == up and raised.other == up
+      :toward_zero => raised.usual == 0 and raised.other == up
+      :away_from_zero => raised.usual == up and raised.other == 0
+      :half_up => raised.usual == half_up and raised.other == half_up
+      :half_away => raised.usual == half_up and raised.other == half_down
+      :half_even => raised.usual == half_down and raised.other == half_up
+    }
+}
+
+// A raise reaches the next whole number from just those remainders that should round up.
+proof fn raises_are_right(divisor: Int, ticks: Int, excess: Int, denominator: Int) {
+  require 0 <= ticks < divisor, 0 <= excess < denominator
+
+  spec left = ticks * denominator + excess
+  claim (left > 0) == (ticks > 0 or excess > 0)
+  claim (2 * left >= divisor * denominator)
+    == (ticks + half_raise(divisor, excess, denominator, true) >= divisor)
+  claim (2 * left > divisor * denominator)
+    == (ticks + half_raise(divisor, excess, denominator, false) >= divisor)
+
+  gap = 2 * ticks - divisor
+  prove 2 * left - divisor * denominator == gap * denominator + 2 * excess
+  prove if gap <= -2 { gap * denominator <= -2 * denominator }
+  prove if gap >= 1 { gap * denominator >= denominator }
+}
+
+proof fn round_in_ticks(rounded: RoundedLine, raised: Raised, x: Int) {
+  require rounded.has_raised(raised)
+
+  spec line = rounded.line
+  claim rounded.exact_term(x) == raised.term(x)
+  claim rounded.exact_difference(x) == raised.left(x) * line.offset.denominator + line.excess()
+  claim rounded.exact_difference(x) > -line.exact_denominator()
+
+  split_value(line, x)
+  raises_are_right(line.slope.denominator, line.ticks_at(x), line.excess(), line.offset.denominator)
+  prove raised.base.term(x) == line.exact_term(x) and raised.base.remainder(x) == line.ticks_at(x)
+  prove raised.goes_up(x)
+    == rounded.rule.goes_up(line.exact_term(x), line.exact_remainder(x), line.exact_denominator())
+}
