@@ -3,24 +3,57 @@
 // From one even x to the next, the numerator goes up by twice the rate. That cancels the doubling,
 // so the even x's make ordinary quotients, and so do the odd ones.
 
-import ./quotients { Quotients }
+part proofs/halved
+
+import ./division { quotient_is_unique }
+import ./proofs/ramps { Ramp }
+import ./quotients { Quotients, part_fits, pieces }
 import ./wide { Wide }
 
 // The term at x is that of `whole`, halved and rounded down.
 pub data Halved { whole: Quotients }
 
+pub spec fn Halved.ramp(self) -> Ramp {
+  Ramp { step: @whole.rate, start: @whole.shift, divisor: 2 * @whole.divisor }
+}
+
+pub spec fn Halved.remainder(self, x: Int) -> Int {
+  @whole.exact_numerator(x).floor_mod(2 * @whole.divisor)
+}
+
 pub fn Halved.sum(self, from: Int, to: Int) -> Wide {
+  claim result.value() == @ramp().sum(from, to)
+  claim @whole.takes_pieces(2 * pieces(from, to, 1 << 60))
+  claim never panics
+
+  proof {
+    sums_by_parity(self, @every_other(0), @every_other(1), from, to)
+    part_fits(@every_other(0), from, to, index(from, 0), index(to, 0))
+    part_fits(@every_other(1), from, to, index(from, 1), index(to, 1))
+  }
+
   evens = @every_other(0).sum(index(from, 0), index(to, 0))
   odds = @every_other(1).sum(index(from, 1), index(to, 1))
   evens.add(odds)
 }
 
 pub fn Halved.weighted_sum(self, from: Int, to: Int) -> Wide {
+  claim result.value() == @ramp().weighted_sum(from, to)
+  claim @whole.takes_pieces(3 * pieces(from, to, 1 << 59))
+  claim never panics
+
+  proof {
+    sums_by_parity(self, @every_other(0), @every_other(1), from, to)
+    part_fits(@every_other(0), from, to, index(from, 0), index(to, 0))
+    part_fits(@every_other(1), from, to, index(from, 1), index(to, 1))
+  }
+
   evens = @every_other(0).weighted_sum(index(from, 0), index(to, 0))
   odds = @every_other(1).weighted_sum(index(from, 1), index(to, 1))
 
   // An x is twice its index, and one more if it's odd.
   extra = @every_other(1).sum(index(from, 1), index(to, 1))
+  proof ramps.sums_fit(@ramp(), from, to)
   evens.add(odds).mul(2).add(extra)
 }
 
@@ -49,6 +82,8 @@ type Parity = Int where 0 <= it <= 1
 
 // Returns quotients whose term at i is this one's at `2 * i + parity`.
 inline fn Halved.every_other(self, parity: Parity) -> Quotients {
+  claim @has_every_other(parity, result)
+
   Quotients(@whole.rate, @numerator(parity) >> 1, @whole.divisor)
 }
 
@@ -56,5 +91,7 @@ inline fn Halved.numerator(self, x: Parity) -> i128 { @whole.shift + i128(@whole
 
 // Returns the first i for which `2 * i + parity` is at least x.
 inline fn index(x: Int, parity: Parity) -> Int {
+  claim result == exact_index(x, parity)
+
   if parity == 0 { x.ceil_div(2) } else { x.floor_div(2) }
 }

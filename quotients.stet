@@ -8,7 +8,7 @@ import ./division {
   Small, bits, divide_nearest, floor_divide, floor_divide_small, floor_divide_wide,
   quotient_is_unique,
 }
-import ./moments { max_wide_count, product_within }
+import ./moments { is_within, max_wide_count, product_within }
 import ./proofs/ramps { Ramp }
 import ./runs { Count, LargeRun, SmallRun, max_weighted_count }
 import ./stairs { Stairs, max_count }
@@ -82,6 +82,13 @@ pub fn Quotients.weighted_sum(self, from: Int, to: Int) -> Wide {
 
 // The number of pieces of a given size that a run is added up in.
 pub spec fn pieces(from: Int, to: Int, size: Count) -> Int { max(to - from, 0).ceil_div(size) }
+
+// Euclid's algorithm is run on at most this many pieces. In each, it swaps the axes at most once
+// for each binary digit of the divisor.
+pub spec fn Quotients.takes_pieces(self, max_pieces: Int) -> Bool {
+  Quotients.large_run.calls.size <= max_pieces
+    and divide_nearest.calls.size <= max_pieces * bits(@divisor)
+}
 
 fn Quotients.large_sum(self, from: Int, to: Int) -> Wide {
   claim result.value() == @ramp().sum(from, to)
@@ -170,7 +177,7 @@ fn Quotients.general_count(self, from: Int, to: Int, bottom: Int) -> Wide {
   proof count_part(self, from, to, bottom, start, end)
   if start >= end { return Wide.of(0) }
   proof {
-    sums_fit(self, start, end)
+    ramps.sums_fit(@ramp(), start, end)
     product_within(end - start, 1 << 64, 1 - bottom, 1 << 64)
   }
 

@@ -1,8 +1,12 @@
 // Quotients whose numerators are raised before they're rounded down. The amount may depend on the
 // sign or the parity that a term has before it's raised, which is enough for any rounding rule.
 
+part proofs/raised
+
+import ./division { quotient_is_unique }
 import ./halved { Halved }
-import ./quotients { Quotients }
+import ./proofs/ramps
+import ./quotients { Quotients, part_fits, pieces, ramp_term }
 import ./wide { Wide }
 
 // The terms of the base that get the other raise.
@@ -51,6 +55,18 @@ pub spec fn Raised.left(self, x: Int) -> Int {
   if @goes_up(x) { @base.remainder(x) - @base.divisor } else { @base.remainder(x) }
 }
 
+pub spec fn Raised.exact_sum(self, from: Int, to: Int) -> Int {
+  decreases to - from
+
+  if to <= from { 0 } else { @exact_sum(from, to - 1) + @term(to - 1) }
+}
+
+pub spec fn Raised.exact_weighted_sum(self, from: Int, to: Int) -> Int {
+  decreases to - from
+
+  if to <= from { 0 } else { @exact_weighted_sum(from, to - 1) + (to - 1) * @term(to - 1) }
+}
+
 // Returns the term at x, and what's left of the base's numerator, which is negative if the term
 // went up.
 pub inline fn Raised.divide_at(self, x: Int) -> (i128, Int) {
@@ -69,21 +85,55 @@ pub inline fn Raised.divide_at(self, x: Int) -> (i128, Int) {
 }
 
 pub fn Raised.sum(self, from: Int, to: Int) -> Wide {
+  claim result.value() == @exact_sum(from, to)
+  claim @base.takes_pieces(4 * pieces(from, to, 1 << 60))
+  claim never panics
+
   if @goes_by_parity() {
+    proof {
+      sums_by_steps(self, @up_to_odd(), @up_to_even(), from, to)
+      ramps.sums_fit(@up_to_odd().ramp(), from, to)
+      ramps.sums_fit(@up_to_even().ramp(), from, to)
+    }
+
     return @up_to_odd().sum(from, to).add(@up_to_even().sum(from, to))
   }
 
-  Sides { before, cut, after } = @sides(from, to)
-  @by(before).sum(from, cut).add(@by(after).sum(cut, to))
+  sides = @sides(from, to)
+  (before, after) = (@by(sides.before), @by(sides.after))
+  proof {
+    sums_by_sides(self, sides, before, after, from, to)
+    part_fits(before, from, to, from, sides.cut)
+    part_fits(after, from, to, sides.cut, to)
+  }
+
+  before.sum(from, sides.cut).add(after.sum(sides.cut, to))
 }
 
 pub fn Raised.weighted_sum(self, from: Int, to: Int) -> Wide {
+  claim result.value() == @exact_weighted_sum(from, to)
+  claim @base.takes_pieces(6 * pieces(from, to, 1 << 59))
+  claim never panics
+
   if @goes_by_parity() {
+    proof {
+      sums_by_steps(self, @up_to_odd(), @up_to_even(), from, to)
+      ramps.sums_fit(@up_to_odd().ramp(), from, to)
+      ramps.sums_fit(@up_to_even().ramp(), from, to)
+    }
+
     return @up_to_odd().weighted_sum(from, to).add(@up_to_even().weighted_sum(from, to))
   }
 
-  Sides { before, cut, after } = @sides(from, to)
-  @by(before).weighted_sum(from, cut).add(@by(after).weighted_sum(cut, to))
+  sides = @sides(from, to)
+  (before, after) = (@by(sides.before), @by(sides.after))
+  proof {
+    sums_by_sides(self, sides, before, after, from, to)
+    part_fits(before, from, to, from, sides.cut)
+    part_fits(after, from, to, sides.cut, to)
+  }
+
+  before.weighted_sum(from, sides.cut).add(after.weighted_sum(sides.cut, to))
 }
 
 // Adds up what `divide_at` leaves of each numerator in the run.
@@ -123,6 +173,9 @@ inline fn Raised.find_on_side(
 }
 
 inline fn Raised.by(self, raise: i128) -> Quotients {
+  proved require 0 <= raise <= 2 * @base.divisor
+  claim @has_raise(result, raise)
+
   Quotients(@base.rate, @base.shift + raise, @base.divisor)
 }
 
@@ -130,9 +183,17 @@ inline fn Raised.by(self, raise: i128) -> Quotients {
 data Sides { before: Int, cut: Int, after: Int }
 
 fn Raised.sides(self, from: Int, to: Int) -> Sides {
+  proved require not @goes_by_parity()
+  claim @has_sides(result, from, to)
+  claim never panics
+
   if @usual == @other or from >= to { return Sides { before: @usual, cut: to, after: @usual } }
 
   (start, end) = @base.part_that_reaches(from, to, bottom: 0)
+  prove every x in from..to { (@base.term(x) >= 0) == (start <= x < end) } by {
+    quotients.reaches_just_there(@base, from, to, 0, start, end, x)
+  }
+
   if @base.rate > 0 {
     Sides { before: @other, cut: Int(min(start, to)), after: @usual }
   } else {

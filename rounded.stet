@@ -65,6 +65,22 @@ pub spec fn RoundedLine.exact_difference(self, x: Int) -> Int {
   @line.exact_numerator(x) - @exact_term(x) * @line.exact_denominator()
 }
 
+pub spec fn RoundedLine.exact_sum(self, from: Int, to: Int) -> Int {
+  decreases to - from
+
+  if to <= from { 0 } else { @exact_sum(from, to - 1) + @exact_term(to - 1) }
+}
+
+pub spec fn RoundedLine.exact_weighted_sum(self, from: Int, to: Int) -> Int {
+  decreases to - from
+
+  if to <= from {
+    0
+  } else {
+    @exact_weighted_sum(from, to - 1) + (to - 1) * @exact_term(to - 1)
+  }
+}
+
 // The fraction `numerator / denominator` is `exact` over `exact_denominator()`, and its denominator
 // is the least common multiple of the line's two.
 pub spec fn Line.is_fraction(self, exact: Int, numerator: Int, denominator: Int) -> Bool {
@@ -105,11 +121,29 @@ pub fn RoundedLine.difference(self, x: Int) -> Difference {
 }
 
 // Adds up the terms of a run.
-pub fn RoundedLine.sum(self, from: Int, to: Int) -> Wide { @raised().sum(from, to) }
+pub fn RoundedLine.sum(self, from: Int, to: Int) -> Wide {
+  claim result.value() == @exact_sum(from, to)
+  claim takes_few_steps(@line, 4 * pieces(from, to, 1 << 60))
+  claim never panics
+  claim terminates
+  claim never allocates
+
+  raised = @raised()
+  proof rounded_sums_in_ticks(self, raised, from, to)
+  raised.sum(from, to)
+}
 
 // Adds up the terms of a run, each multiplied by its x.
 pub fn RoundedLine.weighted_sum(self, from: Int, to: Int) -> Wide {
-  @raised().weighted_sum(from, to)
+  claim result.value() == @exact_weighted_sum(from, to)
+  claim takes_few_steps(@line, 6 * pieces(from, to, 1 << 59))
+  claim never panics
+  claim terminates
+  claim never allocates
+
+  raised = @raised()
+  proof rounded_sums_in_ticks(self, raised, from, to)
+  raised.weighted_sum(from, to)
 }
 
 // Adds up the differences of a run, which is what rounding cost.

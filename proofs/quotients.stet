@@ -128,22 +128,6 @@ proof fn run_sums(quotients: Quotients, from: Int, count: Int, stairs: Stairs) {
   ramp_term(quotients, from)
 }
 
-// A term is less than 2^127 either way, and an x at most 2^63.
-proof fn sums_fit(quotients: Quotients, from: Int, to: Int) {
-  require Int.min_value() <= from <= to <= Int.max_value()
-  decreases to - from
-
-  spec (sum, weighted) = (quotients.ramp().sum(from, to), quotients.ramp().weighted_sum(from, to))
-  claim -(to - from) * (1 << 127) <= sum <= (to - from) * (1 << 127)
-  claim -(to - from) * (1 << 190) <= weighted <= (to - from) * (1 << 190)
-
-  if from < to {
-    sums_fit(quotients, from, to - 1)
-    prove -(1 << 127) <= quotients.term(to - 1) <= 1 << 127
-    prove -(1 << 190) <= (to - 1) * quotients.term(to - 1) <= 1 << 190
-  }
-}
-
 proof fn add_piece(quotients: Quotients, from: Int, at: Int, count: Int, stairs: Stairs) {
   require Int.min_value() <= from <= at, at + count <= Int.max_value()
   require quotients.has_stairs(at, count, stairs)
@@ -158,7 +142,7 @@ proof fn add_piece(quotients: Quotients, from: Int, at: Int, count: Int, stairs:
 
   run_sums(quotients, at, count, stairs)  // This gives the piece's own sums.
   ramps.split_sums(quotients.ramp(), from, at, at + count)
-  sums_fit(quotients, from, at + count)
+  ramps.sums_fit(quotients.ramp(), from, at + count)
 }
 
 spec fn Quotients.exact_margin(self, bottom: Int) -> Int { @shift - bottom * @divisor }
@@ -212,6 +196,21 @@ proof fn term_reaches(quotients: Quotients, x: Int, bottom: Int) {
   claim if quotients.rate == 0 { reaches == (quotients.exact_margin(bottom) >= 0) }
 }
 
+pub proof fn reaches_just_there(
+  quotients: Quotients,
+  from: Int,
+  to: Int,
+  bottom: Int,
+  start: Int,
+  end: Int,
+  x: Int,
+) {
+  require quotients.reaches_in(from, to, bottom, start, end), from <= x < to
+  claim (quotients.term(x) >= bottom) == (start <= x < end)
+
+  term_reaches(quotients, x, bottom)
+}
+
 proof fn move_bottom(quotients: Quotients, from: Int, to: Int, bottom: Int) {
   require from <= to
   decreases to - from
@@ -224,4 +223,20 @@ proof fn move_bottom(quotients: Quotients, from: Int, to: Int, bottom: Int) {
     move_bottom(quotients, from, to - 1, bottom)
     ramps.shear_term(moved, 0, ramp, 1 - bottom, 0, to - 1)
   }
+}
+
+// `start..end` is no longer than the run, so it has no more pieces. Its sums are bounded by its
+// own length.
+pub proof fn part_fits(quotients: Quotients, from: Int, to: Int, start: Int, end: Int) {
+  require Int.min_value() <= start, end <= Int.max_value(), end - start <= max(to - from, 0)
+
+  spec (count, digits) = (max(end - start, 0), bits(quotients.divisor))
+  claim is_within(quotients.ramp().sum(start, end), count * (1 << 127))
+  claim is_within(quotients.ramp().weighted_sum(start, end), count * (1 << 190))
+  claim pieces(start, end, max_count) <= pieces(from, to, max_count)
+  claim pieces(start, end, max_count) * digits <= pieces(from, to, max_count) * digits
+  claim pieces(start, end, max_wide_count) <= pieces(from, to, max_wide_count)
+  claim pieces(start, end, max_wide_count) * digits <= pieces(from, to, max_wide_count) * digits
+
+  ramps.sums_fit(quotients.ramp(), start, end)
 }

@@ -288,3 +288,21 @@ pub proof fn one_rise_shape(ramp: Ramp, width: Int, after: Int) {
   term_is(ramp.rows(), 1, after - width)
   expand_shape(ramp, width, 1)
 }
+
+// A term is less than 2^127 either way, and an x at most 2^63.
+pub proof fn sums_fit(ramp: Ramp, from: Int, to: Int) {
+  require Int.min_value() <= from, to <= Int.max_value()
+  require -(1 << 63) <= ramp.step <= 1 << 63, -(1 << 126) <= ramp.start <= 1 << 126
+  decreases to - from
+
+  spec count = max(to - from, 0)
+  claim -count * (1 << 127) <= ramp.sum(from, to) <= count * (1 << 127)
+  claim -count * (1 << 190) <= ramp.weighted_sum(from, to) <= count * (1 << 190)
+
+  if from < to {
+    sums_fit(ramp, from, to - 1)
+    prove -(1 << 127) <= ramp.numerator(to - 1) <= 1 << 127
+    prove -(1 << 127) <= ramp.term(to - 1) <= 1 << 127
+    prove -(1 << 190) <= (to - 1) * ramp.term(to - 1) <= 1 << 190
+  }
+}

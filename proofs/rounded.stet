@@ -60,3 +60,15 @@ proof fn round_in_ticks(rounded: RoundedLine, raised: Raised, x: Int) {
   prove raised.goes_up(x)
     == rounded.rule.goes_up(line.exact_term(x), line.exact_remainder(x), line.exact_denominator())
 }
+
+proof fn rounded_sums_in_ticks(rounded: RoundedLine, raised: Raised, from: Int, to: Int) {
+  require rounded.has_raised(raised)
+  decreases to - from
+  claim rounded.exact_sum(from, to) == raised.exact_sum(from, to)
+  claim rounded.exact_weighted_sum(from, to) == raised.exact_weighted_sum(from, to)
+
+  if from < to {
+    rounded_sums_in_ticks(rounded, raised, from, to - 1)
+    round_in_ticks(rounded, raised, to - 1)
+  }
+}
