@@ -15,6 +15,7 @@ must only panic explicitly
 part rounded, proofs/rounded, proofs/ticks
 
 import ./division { bits, divide, floor_divide_wide, gcd, quotient_is_unique }
+import ./moments { product_within }
 import ./quotients { Quotients, pieces, ramp_term }
 import ./raised { Raised }
 import ./wide { full_product, high_word, low_word }

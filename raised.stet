@@ -5,6 +5,7 @@ part proofs/raised
 
 import ./division { quotient_is_unique }
 import ./halved { Halved }
+import ./moments { is_within, product_within }
 import ./proofs/ramps
 import ./quotients { Quotients, part_fits, pieces, ramp_term }
 import ./wide { Wide }
@@ -65,6 +66,12 @@ pub spec fn Raised.exact_weighted_sum(self, from: Int, to: Int) -> Int {
   decreases to - from
 
   if to <= from { 0 } else { @exact_weighted_sum(from, to - 1) + (to - 1) * @term(to - 1) }
+}
+
+pub spec fn Raised.exact_total_left(self, from: Int, to: Int) -> Int {
+  decreases to - from
+
+  if to <= from { 0 } else { @exact_total_left(from, to - 1) + @left(to - 1) }
 }
 
 // Returns the term at x, and what's left of the base's numerator, which is negative if the term
@@ -138,12 +145,23 @@ pub fn Raised.weighted_sum(self, from: Int, to: Int) -> Wide {
 
 // Adds up what `divide_at` leaves of each numerator in the run.
 pub fn Raised.total_left(self, from: Int, to: Int) -> Wide {
+  claim result.value() == @exact_total_left(from, to) and -(1 << 127) <= result.value() <= 1 << 127
+  claim @base.takes_pieces(4 * pieces(from, to, 1 << 60))
+  claim never panics
+
   if from >= to { return Wide.of(0) }
 
   count = i128(to) - from
+  proof ends_fit(from, to)
   sum_of_xs = (count * (i128(from) + to - 1)) >> 1
+  prove sum_of_xs == exact_sum_of_xs(from, to)
+  proof left_fits(self, from, to, sum_of_xs)
   numerators = Wide.product(@base.rate, sum_of_xs).add(Wide.product(@base.shift, count))
-  numerators.add(@sum(from, to).mul(-@base.divisor))
+  terms = @sum(from, to)
+  prove is_within(terms.value() * -@base.divisor, 1 << 192)
+  taken_off = terms.mul(-@base.divisor)
+  prove is_within(numerators.value(), 1 << 191) and is_within(taken_off.value(), 1 << 192)
+  numerators.add(taken_off)
 }
 
 // Returns the first x in the run of whose numerator `divide_at` leaves from `low` to `high`.

@@ -36,7 +36,11 @@ pub Difference is Shown {
 pub data TotalDifference { numerator: Wide, denominator: i128 }
 
 pub TotalDifference is Shown {
-  fn text(self) -> Text { "{@numerator}/{@denominator}" }
+  fn text(self) -> Text {
+    claim result == signed_decimal(@numerator.value()) + "/" + signed_decimal(@denominator)
+
+    "{@numerator}/{@denominator}"
+  }
 }
 
 // Whether the rule rounds up a value that's `below`, and then `left / denominator` more.
@@ -78,6 +82,16 @@ pub spec fn RoundedLine.exact_weighted_sum(self, from: Int, to: Int) -> Int {
     0
   } else {
     @exact_weighted_sum(from, to - 1) + (to - 1) * @exact_term(to - 1)
+  }
+}
+
+pub spec fn RoundedLine.exact_total_difference(self, from: Int, to: Int) -> Int {
+  decreases to - from
+
+  if to <= from {
+    0
+  } else {
+    @exact_total_difference(from, to - 1) + @exact_difference(to - 1)
   }
 }
 
@@ -148,10 +162,24 @@ pub fn RoundedLine.weighted_sum(self, from: Int, to: Int) -> Wide {
 
 // Adds up the differences of a run, which is what rounding cost.
 pub fn RoundedLine.total_difference(self, from: Int, to: Int) -> TotalDifference {
-  ticks = @raised().total_left(from, to)
+  spec exact = @exact_total_difference(from, to)
+  claim @line.is_fraction(exact, result.numerator.value(), result.denominator)
+  claim takes_few_steps(@line, 4 * pieces(from, to, 1 << 60))
+  claim never panics
+  claim terminates
+  claim never allocates
+
+  raised = @raised()
+  (count, ticks) = (max(i128(to) - from, 0), raised.total_left(from, to))
   (per_tick, part) = @line.tick_scale()
+  proof {
+    total_difference_in_ticks(self, raised, from, to)
+    product_within(ticks.value(), 1 << 127, per_tick, 1 << 63)
+    product_within(count, 1 << 64, part, 1 << 63)
+  }
+
   TotalDifference {
-    numerator: ticks.mul(per_tick).add(Wide.product(max(i128(to) - from, 0), part)),
+    numerator: ticks.mul(per_tick).add(Wide.product(count, part)),
     denominator: full_product(@line.slope.denominator, per_tick),
   }
 }

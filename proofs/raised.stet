@@ -116,3 +116,54 @@ proof fn sums_by_steps(raised: Raised, up_to_odd: Halved, up_to_even: Halved, fr
     term_by_steps(raised, up_to_odd, up_to_even, to - 1)
   }
 }
+
+spec fn exact_sum_of_xs(from: Int, to: Int) -> Int {
+  decreases to - from
+  claim to < from or 2 * result == (to - from) * (from + to - 1)
+
+  if to <= from { 0 } else { exact_sum_of_xs(from, to - 1) + to - 1 }
+}
+
+// A run that's long has ends on both sides of 0, which nearly cancel.
+proof fn ends_fit(from: Int, to: Int) {
+  require Int.min_value() <= from < to <= Int.max_value()
+  claim is_within((to - from) * (from + to - 1), (1 << 126) + (1 << 63))
+
+  prove (to - from) * (from + to - 1) == to * (to - 1) - from * (from - 1)
+  prove 0 <= to * (to - 1) <= (1 << 126) + (1 << 63)
+  prove 0 <= from * (from - 1) <= (1 << 126) + (1 << 63)
+}
+
+proof fn left_of_run(raised: Raised, from: Int, to: Int) {
+  require from <= to
+  decreases to - from
+
+  spec base = raised.base
+  claim is_within(raised.exact_total_left(from, to), (to - from) * base.divisor)
+  claim raised.exact_total_left(from, to)
+    == base.rate * exact_sum_of_xs(from, to)
+      + base.shift * (to - from)
+      - raised.exact_sum(from, to) * base.divisor
+
+  if from < to {
+    left_of_run(raised, from, to - 1)
+    prove raised.left(to - 1) == base.exact_numerator(to - 1) - raised.term(to - 1) * base.divisor
+  }
+}
+
+// The terms add up to nearly what the numerators do, so multiplying them back can't overflow.
+proof fn left_fits(raised: Raised, from: Int, to: Int, sum_of_xs: Int) {
+  require Int.min_value() <= from < to <= Int.max_value()
+  require sum_of_xs == exact_sum_of_xs(from, to), is_within(sum_of_xs, 1 << 126)
+
+  spec base = raised.base
+  spec numerators = base.rate * sum_of_xs + base.shift * (to - from)
+  spec left = raised.exact_total_left(from, to)
+  claim is_within(numerators, 1 << 191) and is_within(left, 1 << 127)
+  claim raised.exact_sum(from, to) * base.divisor == numerators - left
+
+  left_of_run(raised, from, to)
+  product_within(base.rate, 1 << 63, sum_of_xs, 1 << 126)
+  product_within(base.shift, 1 << 126, to - from, 1 << 64)
+  product_within(to - from, 1 << 64, base.divisor, 1 << 63)
+}

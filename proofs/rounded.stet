@@ -72,3 +72,18 @@ proof fn rounded_sums_in_ticks(rounded: RoundedLine, raised: Raised, from: Int, 
     round_in_ticks(rounded, raised, to - 1)
   }
 }
+
+proof fn total_difference_in_ticks(rounded: RoundedLine, raised: Raised, from: Int, to: Int) {
+  require rounded.has_raised(raised)
+  decreases to - from
+
+  spec line = rounded.line
+  claim rounded.exact_total_difference(from, to)
+    == raised.exact_total_left(from, to) * line.offset.denominator
+      + max(to - from, 0) * line.excess()
+
+  if from < to {
+    total_difference_in_ticks(rounded, raised, from, to - 1)
+    round_in_ticks(rounded, raised, to - 1)
+  }
+}
