@@ -6,6 +6,7 @@
 part proofs/halved
 
 import ./division { quotient_is_unique }
+import ./moments { is_within }
 import ./proofs/ramps { Ramp }
 import ./quotients { Quotients, part_fits, pieces }
 import ./wide { Wide }
@@ -59,6 +60,12 @@ pub fn Halved.weighted_sum(self, from: Int, to: Int) -> Wide {
 
 // Returns the first x in the run whose remainder, over twice the divisor, is from `low` to `high`.
 pub fn Halved.find_between(self, from: Int, to: Int, low: i128, high: i128) -> Int? {
+  proved require is_within(low, 3 << 125) and is_within(high, 3 << 125)
+  claim if result is some(x) { from <= x < to and low <= @remainder(x) <= high }
+  claim every x in from..(result else to) { not low <= @remainder(x) <= high }
+  claim @whole.takes_pieces(2)
+  claim never panics
+
   even = @find_with_parity(0, from, to, low, high)
   @find_with_parity(1, from, even else to, low, high) else even
 }
@@ -71,10 +78,30 @@ fn Halved.find_with_parity(
   low: i128,
   high: i128,
 ) -> Int? {
+  proved require is_within(low, 3 << 125) and is_within(high, 3 << 125)
+  claim if result is some(x) { from <= x < to and low <= @remainder(x) <= high }
+  claim every x in from..(result else to) {
+    x.floor_mod(2) != parity or not low <= @remainder(x) <= high
+  }
+
+  claim @whole.takes_pieces(1)
+  claim never panics
+
   // Halving the numerators takes the same last bit off each remainder.
   bit = @numerator(parity).floor_mod(2)
   (fewest, most) = ((low - bit + 1) >> 1, (high - bit) >> 1)
-  at = try @every_other(parity).find_between(index(from, parity), index(to, parity), fewest, most)
+  part = @every_other(parity)
+  first = part.find_between(index(from, parity), index(to, parity), fewest, most)
+  spec end = if first is some(i) { 2 * i + parity } else { to }
+  prove every x in from..end { x.floor_mod(2) != parity or not low <= @remainder(x) <= high } by {
+    if x.floor_mod(2) == parity {
+      term_by_parity(self, parity, part, x)
+      prove not fewest <= part.remainder(exact_index(x, parity)) <= most
+    }
+  }
+
+  at = try first
+  proof term_by_parity(self, parity, part, 2 * at + parity)
   2 * at + parity
 }
 

@@ -221,6 +221,11 @@ pub fn Quotients.find_remainder(self, from: Int, to: Int, low: Int, high: Int) -
 
 // The same, for limits of any size and in either order.
 pub fn Quotients.find_between(self, from: Int, to: Int, low: i128, high: i128) -> Int? {
+  claim if result is some(x) { from <= x < to and low <= @remainder(x) <= high }
+  claim every x in from..(result else to) { not low <= @remainder(x) <= high }
+  claim @takes_pieces(1)
+  claim never panics
+
   (fewest, most) = (max(low, 0), min(high, @divisor - 1))
   if fewest > most { return none }
   @find_remainder(from, to, Int(fewest), Int(most))

@@ -164,30 +164,60 @@ pub fn Raised.total_left(self, from: Int, to: Int) -> Wide {
   numerators.add(taken_off)
 }
 
-// Returns the first x in the run of whose numerator `divide_at` leaves from `low` to `high`.
+// Returns the first x in the run at which `divide_at` leaves from `low` to `high`.
 pub fn Raised.find_left(self, from: Int, to: Int, low: i128, high: i128) -> Int? {
-  if @goes_by_parity() {
-    // What's left is counted from the last step up, and the next one ends that term.
-    (even_high, odd_high) =
-      (min(high, @base.divisor - 1 - @usual), min(high, @base.divisor - 1 - @other))
-    even = @up_to_even().find_between(from, to, low + i128(@other), even_high + i128(@other))
-    odd = @up_to_odd().find_between(from, even else to, low + i128(@usual), odd_high + i128(@usual))
-    return odd else even
-  }
+  proved require is_within(low, 1 << 126) and is_within(high, 1 << 126)
+  claim if result is some(x) { from <= x < to and low <= @left(x) <= high }
+  claim every x in from..(result else to) { not low <= @left(x) <= high }
+  claim @base.takes_pieces(4)
+  claim never panics
+
+  if @goes_by_parity() { return @find_by_steps(from, to, low, high) }
 
   Sides { before, cut, after } = @sides(from, to)
   @find_on_side(before, from, cut, low, high) else @find_on_side(after, cut, to, low, high)
 }
 
-inline fn Raised.find_on_side(
-  self,
-  raise: i128,
-  from: Int,
-  to: Int,
-  low: i128,
-  high: i128,
-) -> Int? {
-  @by(raise).find_between(from, to, low + raise, high + raise)
+fn Raised.find_on_side(self, raise: i128, from: Int, to: Int, low: i128, high: i128) -> Int? {
+  proved require is_within(low, 1 << 126) and is_within(high, 1 << 126)
+  proved require 0 <= raise <= @base.divisor and every x in from..to { @raise_at(x) == raise }
+  claim if result is some(x) { from <= x < to and low <= @left(x) <= high }
+  claim every x in from..(result else to) { not low <= @left(x) <= high }
+  claim @base.takes_pieces(1)
+  claim never panics
+
+  side = @by(raise)
+  prove every x in from..to { @left(x) == side.remainder(x) - raise } by {
+    term_on_side(self, side, x)
+  }
+
+  side.find_between(from, to, low + raise, high + raise)
+}
+
+// Looks among the even terms, and then for an earlier match among the odd ones.
+fn Raised.find_by_steps(self, from: Int, to: Int, low: i128, high: i128) -> Int? {
+  proved require is_within(low, 1 << 126) and is_within(high, 1 << 126)
+  proved require @goes_by_parity()
+  claim if result is some(x) { from <= x < to and low <= @left(x) <= high }
+  claim every x in from..(result else to) { not low <= @left(x) <= high }
+  claim @base.takes_pieces(4)
+  claim never panics
+
+  // Each remainder here is counted from a step up, and its term lasts until the other kind of step.
+  (up_to_odd, up_to_even) = (@up_to_odd(), @up_to_even())
+  (usual, other, top) = (i128(@usual), i128(@other), i128(@base.divisor - 1))
+  (even_low, even_high) = (low + other, min(high, top - usual) + other)
+  (odd_low, odd_high) = (low + usual, min(high, top - other) + usual)
+  prove every x in from..to {
+    (low <= @left(x) <= high)
+      == (even_low <= up_to_even.remainder(x) <= even_high
+        or odd_low <= up_to_odd.remainder(x) <= odd_high)
+  } by {
+    left_by_steps(self, up_to_odd, up_to_even, x)
+  }
+
+  even = up_to_even.find_between(from, to, even_low, even_high)
+  up_to_odd.find_between(from, even else to, odd_low, odd_high) else even
 }
 
 inline fn Raised.by(self, raise: i128) -> Quotients {

@@ -95,6 +95,17 @@ pub spec fn RoundedLine.exact_total_difference(self, from: Int, to: Int) -> Int 
   }
 }
 
+pub spec fn RoundedLine.has_difference_between(
+  self,
+  x: Int,
+  low: Fraction,
+  high: Fraction,
+) -> Bool {
+  opaque
+  low.numerator * @line.exact_denominator() <= @exact_difference(x) * low.denominator
+    and @exact_difference(x) * high.denominator <= high.numerator * @line.exact_denominator()
+}
+
 // The fraction `numerator / denominator` is `exact` over `exact_denominator()`, and its denominator
 // is the least common multiple of the line's two.
 pub spec fn Line.is_fraction(self, exact: Int, numerator: Int, denominator: Int) -> Bool {
@@ -193,12 +204,32 @@ pub fn RoundedLine.first_difference_between(
   low: Fraction,
   high: Fraction,
 ) -> Int? {
+  claim if result is some(x) { from <= x < to }
+  claim if result is some(x) { @has_difference_between(x, low, high) }
+  claim every x in from..(result else to) { not @has_difference_between(x, low, high) }
+  claim takes_few_steps(@line, max_pieces: 4)
+  claim never panics
+  claim terminates
+  claim never allocates
+
   // As with a remainder, a limit moves in by a tick if the offset's part of one would take a
   // difference past it.
   (offset, lower, upper) = (@line.in_ticks(@line.offset), @line.in_ticks(low), @line.in_ticks(high))
+  proof {
+    ticks_fit(@line, low, lower)
+    ticks_fit(@line, high, upper)
+  }
+
   fewest = lower.whole + i128(Int(offset.has_smaller_part(lower)))
   most = upper.whole - i128(Int(upper.has_smaller_part(offset)))
-  @raised().find_left(from, to, fewest, most)
+  raised = @raised()
+  prove every x in from..to {
+    @has_difference_between(x, low, high) == (fewest <= raised.left(x) <= most)
+  } by {
+    range_in_ticks(self, raised, x, low, high, lower, upper, fewest, most)
+  }
+
+  raised.find_left(from, to, fewest, most)
 }
 
 // Returns the line in whole ticks. Each rule is to raise the value by some ticks, and round down.

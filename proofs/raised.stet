@@ -102,6 +102,20 @@ proof fn term_by_steps(raised: Raised, up_to_odd: Halved, up_to_even: Halved, x:
   raise_in_pair(raised, up_to_even, raised.other, x)
 }
 
+// One of the two remainders is early enough to belong to the term, and that one says what's left.
+proof fn left_by_steps(raised: Raised, up_to_odd: Halved, up_to_even: Halved, x: Int) {
+  require raised.has_steps(up_to_odd, up_to_even)
+
+  spec past_even = up_to_even.remainder(x) - raised.other
+  spec past_odd = up_to_odd.remainder(x) - raised.usual
+  spec is_even = past_even < raised.base.divisor - raised.usual
+  claim is_even != (past_odd < raised.base.divisor - raised.other)
+  claim raised.left(x) == if is_even { past_even } else { past_odd }
+
+  raise_in_pair(raised, up_to_odd, raised.base.divisor + raised.usual, x)
+  raise_in_pair(raised, up_to_even, raised.other, x)
+}
+
 proof fn sums_by_steps(raised: Raised, up_to_odd: Halved, up_to_even: Halved, from: Int, to: Int) {
   require raised.has_steps(up_to_odd, up_to_even)
   decreases to - from
