@@ -12,7 +12,7 @@ pub module
 // overflows, so each call also needs its own `claim never panics`.
 must only panic explicitly
 
-part rounded, proofs/rounded, proofs/ticks
+part laws, rounded, proofs/laws, proofs/rounded, proofs/ticks
 
 import ./division { bits, divide, floor_divide_wide, gcd, quotient_is_unique }
 import ./moments { product_within }
