@@ -1,7 +1,7 @@
 // What a caller who bills or schedules by these answers relies on. Each law is stated without the
 // definitions that the calls' own claims use, so a slip in one of those would show up here.
 
-import ./floorsum { Fraction, Line, Remainder, Wide }
+import ./floorsum { Fraction, Line, Remainder, RoundedLine, Wide }
 
 // A term is never more than the line's value, and with its remainder it makes up all of that.
 pub proof fn rounding_loses_nothing(line: Line, x: Int) {
@@ -102,6 +102,91 @@ pub proof fn no_match_is_missed(
 spec fn is_between(left: Remainder, low: Fraction, high: Fraction) -> Bool {
   low.numerator * left.denominator <= left.numerator * low.denominator
     and left.numerator * high.denominator <= high.numerator * left.denominator
+}
+
+// Nobody is charged a whole unit too much or too little, and what's left goes to the side that the
+// contract says. `gap` is the value less the term, over `whole`.
+pub proof fn rules_keep_their_word(rounded: RoundedLine, x: Int) {
+  spec (slope, offset) = (rounded.line.slope, rounded.line.offset)
+  spec whole = slope.denominator * offset.denominator
+  spec value = slope.numerator * x * offset.denominator + offset.numerator * slope.denominator
+  spec gap = value - rounded.term(x) * whole
+  spec is_nearer = -whole < 2 * gap < whole
+  claim -whole < gap < whole
+  claim match rounded.rule {
+    :down => gap >= 0
+    :up => gap <= 0
+    :toward_zero => if value >= 0 { gap >= 0 } else { gap <= 0 }
+    :away_from_zero => if value >= 0 { gap <= 0 } else { gap >= 0 }
+    :half_up => is_nearer or 2 * gap == -whole
+    :half_away => is_nearer or 2 * gap == if value >= 0 { -whole } else { whole }
+    :half_even => is_nearer or (max(2 * gap, -2 * gap) == whole and rounded.term(x) % 2 == 0)
+  }
+
+  (below, left) = (rounded.line.exact_term(x), rounded.line.exact_remainder(x))
+  point_and_value(0, below, left, whole)
+  prove gap == if rounded.rule.goes_up(below, left, whole) { left - whole } else { left }
+}
+
+// A term and its difference make up all of the line's value.
+pub proof fn difference_loses_nothing(rounded: RoundedLine, x: Int) {
+  spec (slope, offset) = (rounded.line.slope, rounded.line.offset)
+  spec (term, left) = (rounded.term(x), rounded.difference(x))
+  spec value = slope.numerator * x * offset.denominator + offset.numerator * slope.denominator
+  spec factor = slope.denominator.gcd(offset.denominator)
+  claim left.denominator * factor == slope.denominator * offset.denominator
+  claim (term * left.denominator + left.numerator) * factor == value
+}
+
+// An empty run has nothing, and one more x adds just its own term and difference.
+pub proof fn rounded_runs_grow(rounded: RoundedLine, from: Int, x: Int) {
+  require Int.min_value() <= from <= x < Int.max_value()
+
+  spec (before, after) = (rounded.total_difference(from, x), rounded.total_difference(from, x + 1))
+  claim rounded.sum(x, from).value() == 0 and rounded.weighted_sum(x, from).value() == 0
+  claim rounded.total_difference(x, from).numerator.value() == 0
+  claim rounded.sum(from, x + 1).value() == rounded.sum(from, x).value() + rounded.term(x)
+  claim rounded.weighted_sum(from, x + 1).value()
+    == rounded.weighted_sum(from, x).value() + x * rounded.term(x)
+  claim after.numerator.value() == before.numerator.value() + rounded.difference(x).numerator
+
+  factor = rounded.line.slope.denominator.gcd(rounded.line.offset.denominator)
+  prove (after.numerator.value() - before.numerator.value() - rounded.difference(x).numerator)
+      * factor
+    == 0
+}
+
+// If the difference at any x in the run is in the range, a search reports that x or an earlier one,
+// whose difference is in the range too.
+pub proof fn no_difference_is_missed(
+  rounded: RoundedLine,
+  from: Int,
+  to: Int,
+  low: Fraction,
+  high: Fraction,
+  x: Int,
+) {
+  require from <= x < to, Int.min_value() <= x <= Int.max_value()
+
+  spec first = rounded.first_difference_between(from, to, low, high)
+  spec left = rounded.difference(x)
+  spec is_match = low.numerator * left.denominator <= left.numerator * low.denominator
+    and left.numerator * high.denominator <= high.numerator * left.denominator
+  claim if is_match { first is some(at) and at <= x }
+  claim if first == x { is_match }
+
+  factor = rounded.line.slope.denominator.gcd(rounded.line.offset.denominator)
+  scaling_keeps_order(left.numerator, left.denominator, factor, low)
+  scaling_keeps_order(left.numerator, left.denominator, factor, high)
+  prove is_match == rounded.has_difference_between(x, low, high)
+}
+
+proof fn scaling_keeps_order(numerator: Int, denominator: Int, factor: Int, limit: Fraction) {
+  require factor > 0
+
+  spec gap = numerator * limit.denominator - limit.numerator * denominator
+  spec scaled = numerator * factor * limit.denominator - limit.numerator * (denominator * factor)
+  claim (gap >= 0) == (scaled >= 0) and (gap <= 0) == (scaled <= 0)
 }
 
 // A caller's own sum of Wides is never refused if it fits. The claim on `add` only covers the calls
