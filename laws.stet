@@ -14,8 +14,15 @@ pub spec fn Line.exact_unrounded_sum(self, from: Int, to: Int) -> Int {
   }
 }
 
+// A proof's numbers have no limit, and a call takes Ints. An importer's proof needs that said.
+pub spec fn is_run(from: Int, to: Int) -> Bool {
+  Int.min_value() <= from <= Int.max_value() and Int.min_value() <= to <= Int.max_value()
+}
+
 // A run's sum plus its total difference is exactly the sum of its unrounded values.
 pub proof fn books_balance(rounded: RoundedLine, from: Int, to: Int) {
+  require is_run(from, to)
+
   spec (billed, rounding) = (rounded.sum(from, to), rounded.total_difference(from, to))
   spec booked = billed.value() * rounding.denominator + rounding.numerator.value()
   claim rounding.denominator > 0
@@ -48,7 +55,7 @@ pub proof fn refund_cancels_term(bill: RoundedLine, refund: RoundedLine, x: Int)
 }
 
 pub proof fn refund_cancels_run(bill: RoundedLine, refund: RoundedLine, from: Int, to: Int) {
-  require refund.is_refund_of(bill)
+  require refund.is_refund_of(bill), is_run(from, to)
 
   spec (charged, credited) = (bill.total_difference(from, to), refund.total_difference(from, to))
   claim refund.sum(from, to).value() == -bill.sum(from, to).value()

@@ -14,7 +14,9 @@ cd "$scratch/importer"
 stet add "$package" local/floorsum
 
 cat > src/main.stet <<'END'
-import local/floorsum { Fraction, Line, Remainder, Smallest, Wide }
+must only panic explicitly
+
+import local/floorsum { Fraction, Line, Remainder, RoundedLine, Smallest, Wide }
 
 fn term(line: Line, x: Int) -> (i128, Remainder) {
   claim result.0 == line.exact_term(x) and line.is_remainder_at(x, result.1)
@@ -57,6 +59,68 @@ fn first_match(line: Line, from: Int, to: Int, low: Fraction, high: Fraction) ->
   line.first_remainder_between(from, to, low, high)
 }
 
+fn rounded_term(rounded: RoundedLine, x: Int) -> (i128, floorsum.Difference) {
+  spec exact = rounded.exact_difference(x)
+  claim result.0 == rounded.exact_term(x)
+  claim rounded.line.is_fraction(exact, result.1.numerator, result.1.denominator)
+  claim never panics
+
+  (rounded.term(x), rounded.difference(x))
+}
+
+fn rounded_sums(rounded: RoundedLine, from: Int, to: Int) -> (Wide, Wide) {
+  claim result.0.value() == rounded.exact_sum(from, to)
+  claim result.1.value() == rounded.exact_weighted_sum(from, to)
+  claim never panics
+
+  (rounded.sum(from, to), rounded.weighted_sum(from, to))
+}
+
+fn books(rounded: RoundedLine, from: Int, to: Int) -> (Wide, floorsum.TotalDifference) {
+  spec line = rounded.line
+  spec exact = rounded.exact_total_difference(from, to)
+  claim line.is_fraction(exact, result.1.numerator.value(), result.1.denominator)
+  claim (result.0.value() * result.1.denominator + result.1.numerator.value()) * line.exact_denominator()
+    == line.exact_unrounded_sum(from, to) * result.1.denominator
+  claim never panics
+
+  proof floorsum.books_balance(rounded, from, to)
+  (rounded.sum(from, to), rounded.total_difference(from, to))
+}
+
+fn first_difference(rounded: RoundedLine, from: Int, to: Int, low: Fraction, high: Fraction) -> Int? {
+  claim if result is some(x) { from <= x < to and rounded.has_difference_between(x, low, high) }
+  claim every x in from..(result else to) { not rounded.has_difference_between(x, low, high) }
+  claim never panics
+
+  rounded.first_difference_between(from, to, low, high)
+}
+
+fn refund_cancels(rate: u32, x: Int) -> Bool {
+  claim result
+  claim never panics
+
+  bill = Line { slope: Fraction(rate, 24) }.rounded(:half_even)
+  refund = Line { slope: Fraction(-Int(rate), 24) }.rounded(:half_even)
+  proof floorsum.refund_cancels_term(bill, refund, x)
+  refund.term(x) + bill.term(x) == 0
+}
+
+fn refunded_run(bill: RoundedLine, refund: RoundedLine, from: Int, to: Int) -> (Wide, Wide) {
+  claim if refund.is_refund_of(bill) { result.0.value() + result.1.value() == 0 }
+
+  proof { if refund.is_refund_of(bill) { floorsum.refund_cancels_run(bill, refund, from, to) } }
+  (bill.sum(from, to), refund.sum(from, to))
+}
+
+fn down(line: Line, from: Int, to: Int) -> (i128, Wide) {
+  claim result.0 == line.term(from) and result.1.value() == line.weighted_sum(from, to).value()
+
+  proof floorsum.down_keeps_term(line, from)
+  proof floorsum.down_keeps_run(line, from, to, Fraction(0), Fraction(1))
+  (line.rounded(:down).term(from), line.rounded(:down).weighted_sum(from, to))
+}
+
 fn conversions(total: Wide) -> Text {
   claim never panics
 
@@ -70,6 +134,15 @@ fn main() {
   _ = counts(line, 0, 9, 0)
   _ = smallest(line, 0, 9)
   _ = first_match(line, 0, 9, Fraction(1, 2), Fraction(1))
+
+  rounded = line.rounded(:half_even)
+  _ = rounded_term(rounded, 9)
+  _ = rounded_sums(rounded, 0, 9)
+  _ = books(rounded, 0, 9)
+  _ = first_difference(rounded, 0, 9, Fraction(-1, 2), Fraction(0))
+  _ = refund_cancels(7, 9)
+  _ = refunded_run(rounded, rounded, 0, 9)
+  _ = down(line, 0, 9)
 }
 END
 
