@@ -94,10 +94,7 @@ fn Halved.find_with_parity(
   first = part.find_between(index(from, parity), index(to, parity), fewest, most)
   spec end = if first is some(i) { 2 * i + parity } else { to }
   prove every x in from..end { x.floor_mod(2) != parity or not low <= @remainder(x) <= high } by {
-    if x.floor_mod(2) == parity {
-      term_by_parity(self, parity, part, x)
-      prove not fewest <= part.remainder(exact_index(x, parity)) <= most
-    }
+    if x.floor_mod(2) == parity { term_by_parity(self, parity, part, x) }
   }
 
   at = try first

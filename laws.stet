@@ -30,8 +30,6 @@ pub proof fn books_balance(rounded: RoundedLine, from: Int, to: Int) {
     == rounded.line.exact_unrounded_sum(from, to) * rounding.denominator
 
   exact_books_balance(rounded, from, to)
-  factor = rounded.line.slope.denominator.gcd(rounded.line.offset.denominator)
-  prove booked * factor == rounded.line.exact_unrounded_sum(from, to)
 }
 
 // It has the bill's slope and offset, both negated, and they share a rule that treats both signs
@@ -75,8 +73,6 @@ pub proof fn down_keeps_term(line: Line, x: Int) {
   claim down.term(x) == line.term(x)
   claim down.difference(x).numerator == line.remainder(x).numerator
   claim down.difference(x).denominator == line.remainder(x).denominator
-
-  exact_down_term(down, x)
 }
 
 pub proof fn down_keeps_run(line: Line, from: Int, to: Int, low: Fraction, high: Fraction) {
@@ -87,7 +83,6 @@ pub proof fn down_keeps_run(line: Line, from: Int, to: Int, low: Fraction, high:
     == line.first_remainder_between(from, to, low, high)
 
   down_sums_in_ticks(down, line.quotients(), from, to)
-  sum_in_ticks(line, line.quotients(), from, to)
   prove every x in from..to {
     down.has_difference_between(x, low, high) == line.has_remainder_between(x, low, high)
   } by {

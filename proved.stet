@@ -122,10 +122,6 @@ pub proof fn rules_keep_their_word(rounded: RoundedLine, x: Int) {
     :half_away => is_nearer or 2 * gap == if value >= 0 { -whole } else { whole }
     :half_even => is_nearer or (max(2 * gap, -2 * gap) == whole and rounded.term(x) % 2 == 0)
   }
-
-  (below, left) = (rounded.line.exact_term(x), rounded.line.exact_remainder(x))
-  point_and_value(0, below, left, whole)
-  prove gap == if rounded.rule.goes_up(below, left, whole) { left - whole } else { left }
 }
 
 // A term and its difference make up all of the line's value.

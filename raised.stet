@@ -7,7 +7,7 @@ import ./division { quotient_is_unique }
 import ./halved { Halved }
 import ./moments { is_within, product_within }
 import ./proofs/ramps
-import ./quotients { Quotients, part_fits, pieces, ramp_term }
+import ./quotients { Quotients, part_fits, pieces }
 import ./wide { Wide }
 
 // The terms of the base that get the other raise.
@@ -238,10 +238,6 @@ fn Raised.sides(self, from: Int, to: Int) -> Sides {
   if @usual == @other or from >= to { return Sides { before: @usual, cut: to, after: @usual } }
 
   (start, end) = @base.part_that_reaches(from, to, bottom: 0)
-  prove every x in from..to { (@base.term(x) >= 0) == (start <= x < end) } by {
-    quotients.reaches_just_there(@base, from, to, 0, start, end, x)
-  }
-
   if @base.rate > 0 {
     Sides { before: @other, cut: Int(min(start, to)), after: @usual }
   } else {

@@ -232,7 +232,7 @@ pub fn RoundedLine.first_difference_between(
   raised.find_left(from, to, fewest, most)
 }
 
-// Returns the line in whole ticks. Each rule is to raise the value by some ticks, and round down.
+// Returns the line in whole ticks. Every rule raises a value by some ticks, and then rounds down.
 fn RoundedLine.raised(self) -> Raised {
   claim @has_raised(result)
   claim never panics
@@ -255,8 +255,8 @@ fn RoundedLine.raised(self) -> Raised {
 // down.
 data Raises { up: Int, half_up: Int, half_down: Int }
 
-// Every value has the offset's part of a tick. So a value can be whole only if there's no such
-// part, and a half only if that's what is left over from half the divisor.
+// Every value has the offset's part of a tick. A whole value needs that part to be 0. So does an
+// exact half if the divisor is even, and otherwise it needs half a tick.
 inline fn raises(divisor: Denominator, offset: Ticks) -> Raises {
   proved require 0 <= offset.excess < offset.denominator
   claim result.up == divisor - Int(offset.excess == 0)

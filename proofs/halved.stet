@@ -19,7 +19,6 @@ proof fn term_by_parity(halved: Halved, parity: Parity, quotients: Quotients, x:
   claim halved.remainder(x) == 2 * quotients.remainder(at) + bit
 
   prove x == 2 * at + parity
-  prove halved.ramp().numerator(x) == 2 * quotients.exact_numerator(at) + bit
   left = 2 * quotients.remainder(at) + bit
   quotient_is_unique(halved.ramp().numerator(x), 2 * quotients.divisor, quotients.term(at), left)
 }
@@ -41,11 +40,7 @@ proof fn sums_by_parity(halved: Halved, evens: Quotients, odds: Quotients, from:
   sums_by_parity(halved, evens, odds, from, to - 1)
   if (to - 1).floor_mod(2) == 0 {
     term_by_parity(halved, 0, evens, to - 1)
-    prove to - 1 == 2 * (even_to - 1) and exact_index(to - 1, 0) == even_to - 1
-    prove exact_index(to - 1, 1) == odd_to and even_from < even_to
   } else {
     term_by_parity(halved, 1, odds, to - 1)
-    prove to - 1 == 2 * (odd_to - 1) + 1 and exact_index(to - 1, 1) == odd_to - 1
-    prove exact_index(to - 1, 0) == even_to and odd_from < odd_to
   }
 }

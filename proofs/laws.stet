@@ -19,14 +19,16 @@ proof fn exact_terms_cancel(bill: RoundedLine, refund: RoundedLine, x: Int) {
 
   (below, left) = (bill.line.exact_term(x), bill.line.exact_remainder(x))
   (value, denominator) = (refund.line.exact_numerator(x), refund.line.exact_denominator())
+
+  // Without these, an importer who cites the law has a long search to make.
   prove value == -bill.line.exact_numerator(x) and denominator == bill.line.exact_denominator()
   if left == 0 {
-    quotient_is_unique(value, denominator, -below, 0)
+    quotient_is_unique(value, denominator, -below, 0)  // A whole value stays whole.
   } else {
     quotient_is_unique(value, denominator, -below - 1, denominator - left)
   }
 
-  prove refund.exact_term(x) == -bill.exact_term(x)
+  prove refund.exact_term(x) == -bill.exact_term(x)  // The differences follow from this.
 }
 
 proof fn exact_sums_cancel(bill: RoundedLine, refund: RoundedLine, from: Int, to: Int) {
@@ -62,9 +64,7 @@ proof fn down_sums_in_ticks(down: RoundedLine, quotients: Quotients, from: Int, 
   if from < to {
     down_sums_in_ticks(down, quotients, from, to - 1)
     prove down.exact_term(to - 1) == quotients.ramp().term(to - 1) by {
-      exact_down_term(down, to - 1)
       split_value(down.line, to - 1)
-      ramp_term(quotients, to - 1)
     }
   }
 }

@@ -196,21 +196,6 @@ proof fn term_reaches(quotients: Quotients, x: Int, bottom: Int) {
   claim if quotients.rate == 0 { reaches == (quotients.exact_margin(bottom) >= 0) }
 }
 
-pub proof fn reaches_just_there(
-  quotients: Quotients,
-  from: Int,
-  to: Int,
-  bottom: Int,
-  start: Int,
-  end: Int,
-  x: Int,
-) {
-  require quotients.reaches_in(from, to, bottom, start, end), from <= x < to
-  claim (quotients.term(x) >= bottom) == (start <= x < end)
-
-  term_reaches(quotients, x, bottom)
-}
-
 proof fn move_bottom(quotients: Quotients, from: Int, to: Int, bottom: Int) {
   require from <= to
   decreases to - from

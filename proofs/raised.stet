@@ -30,7 +30,6 @@ proof fn term_on_side(raised: Raised, side: Quotients, x: Int) {
 
   left = raised.left(x) + raised.raise_at(x)
   quotient_is_unique(side.exact_numerator(x), side.divisor, raised.term(x), left)
-  ramp_term(side, x)
 }
 
 proof fn sums_on_side(raised: Raised, side: Quotients, raise: Int, from: Int, cut: Int, to: Int) {
@@ -68,7 +67,7 @@ proof fn sums_by_sides(
   }
 }
 
-// Adding a raise to a numerator that's `within` a pair of terms may take it into the next pair.
+// An even term and the next make a pair. A raise may take a numerator into the following pair.
 proof fn raise_in_pair(raised: Raised, halved: Halved, raise: Int, x: Int) {
   spec divisor = raised.base.divisor
 
@@ -80,8 +79,6 @@ proof fn raise_in_pair(raised: Raised, halved: Halved, raise: Int, x: Int) {
   claim halved.ramp().term(x) == pair + Int(wraps)
   claim halved.remainder(x) == within + raise - if wraps { 2 * divisor } else { 0 }
 
-  prove raised.base.term(x) == 2 * pair + Int(raised.base.term(x) % 2 != 0)
-  prove raised.base.exact_numerator(x) == pair * (2 * divisor) + within
   if wraps {
     quotient_is_unique(
       halved.whole.exact_numerator(x),
@@ -159,10 +156,7 @@ proof fn left_of_run(raised: Raised, from: Int, to: Int) {
       + base.shift * (to - from)
       - raised.exact_sum(from, to) * base.divisor
 
-  if from < to {
-    left_of_run(raised, from, to - 1)
-    prove raised.left(to - 1) == base.exact_numerator(to - 1) - raised.term(to - 1) * base.divisor
-  }
+  if from < to { left_of_run(raised, from, to - 1) }
 }
 
 // The terms add up to nearly what the numerators do, so multiplying them back can't overflow.
@@ -179,5 +173,4 @@ proof fn left_fits(raised: Raised, from: Int, to: Int, sum_of_xs: Int) {
   left_of_run(raised, from, to)
   product_within(base.rate, 1 << 63, sum_of_xs, 1 << 126)
   product_within(base.shift, 1 << 126, to - from, 1 << 64)
-  product_within(to - from, 1 << 64, base.divisor, 1 << 63)
 }

@@ -302,7 +302,6 @@ pub proof fn sums_fit(ramp: Ramp, from: Int, to: Int) {
   if from < to {
     sums_fit(ramp, from, to - 1)
     prove -(1 << 127) <= ramp.numerator(to - 1) <= 1 << 127
-    prove -(1 << 127) <= ramp.term(to - 1) <= 1 << 127
     prove -(1 << 190) <= (to - 1) * ramp.term(to - 1) <= 1 << 190
   }
 }

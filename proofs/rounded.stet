@@ -43,11 +43,6 @@ proof fn raises_are_right(divisor: Int, ticks: Int, excess: Int, denominator: In
     == (ticks + half_raise(divisor, excess, denominator, true) >= divisor)
   claim (2 * left > divisor * denominator)
     == (ticks + half_raise(divisor, excess, denominator, false) >= divisor)
-
-  gap = 2 * ticks - divisor
-  prove 2 * left - divisor * denominator == gap * denominator + 2 * excess
-  prove if gap <= -2 { gap * denominator <= -2 * denominator }
-  prove if gap >= 1 { gap * denominator >= denominator }
 }
 
 proof fn round_in_ticks(rounded: RoundedLine, raised: Raised, x: Int) {
@@ -60,7 +55,6 @@ proof fn round_in_ticks(rounded: RoundedLine, raised: Raised, x: Int) {
 
   split_value(line, x)
   raises_are_right(line.slope.denominator, line.ticks_at(x), line.excess(), line.offset.denominator)
-  prove raised.base.term(x) == line.exact_term(x) and raised.base.remainder(x) == line.ticks_at(x)
   prove raised.goes_up(x)
     == rounded.rule.goes_up(line.exact_term(x), line.exact_remainder(x), line.exact_denominator())
 }
@@ -104,12 +98,6 @@ proof fn ticks_fit(line: Line, fraction: Fraction, ticks: Ticks) {
   claim -(1 << 126) < ticks.whole < 1 << 126
 
   shift_fits(Line { ..line, offset: fraction })
-  quotient_is_unique(
-    fraction.numerator * line.slope.denominator,
-    fraction.denominator,
-    ticks.whole,
-    ticks.excess,
-  )
 }
 
 proof fn range_in_ticks(
@@ -156,6 +144,5 @@ proof fn compare_difference(
 
   round_in_ticks(rounded, raised, x)
   both = line.offset.denominator * limit.denominator
-  prove -both < part_gap < both
   prove gap == (raised.left(x) - ticks.whole) * both + part_gap
 }
