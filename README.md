@@ -1,5 +1,5 @@
 # floorsum
-A Stet package that totals billions of rounded-down linear terms in a few Euclid-like steps, and finds the first term whose remainder falls in a range. Every answer is exact, including for negative slopes and offsets.
+A Stet package that totals billions of rounded-down linear terms in a few Euclid-like steps, and finds the first term whose remainder falls in a range. Every answer is exact, including for negative slopes and offsets. It can also round by a contract's own rule, and say what that rounding cost.
 
 Add it to your project with `stet add PATH/TO/THIS/FOLDER local/floorsum`, and then:
 
@@ -38,6 +38,47 @@ Each is a method of a `Line`. A *run* is the integers x in `from..to`, so it lea
 - **Sums and counts** are `Wide`s, which have 256 bits and hold any answer. Print one, or convert it with `to_big()`, `to_i128()` or `to_int()`. The last two return none if it doesn't fit.
 - **For `(a x + b) mod m`,** use the slope `Fraction(a, m)` and the offset `Fraction(b, m)`, and give the limits over `m` too. A remainder's `numerator` is then the usual remainder, since its denominator is always the least common multiple of the line's two.
 
+## Rounding by another rule
+`line.rounded(rule)` returns a `RoundedLine`. Its `Rule` rounds the line's exact value at each x, and leaves a whole value as it is.
+
+| Rule | Where a value goes | -2.5 | 2.5 |
+|-|-|-|-|
+| `:down` | Toward minus infinity | -3 | 2 |
+| `:up` | Toward plus infinity | -2 | 3 |
+| `:toward_zero` | Toward zero | -2 | 2 |
+| `:away_from_zero` | Away from zero | -3 | 3 |
+| `:half_up` | To the nearest, and a half toward plus infinity | -2 | 3 |
+| `:half_away` | To the nearest, and a half away from zero | -3 | 3 |
+| `:half_even` | To the nearest, and a half to the even neighbor | -2 | 2 |
+
+Stet's own `Round` also has a `:down`, an `:up` and a `:half_up`, but those go by the sign.
+
+Here's a bill for every quantity below five billion, at 7/24 of a cent a unit, and its refund:
+
+```stet
+bill = Line { slope: Fraction(7, 24) }.rounded(:half_even)
+refund = Line { slope: Fraction(-7, 24) }.rounded(:half_even)
+for entry in [bill, refund] {
+  cents = entry.sum(0, 5_000_000_000)
+  Console.print("{cents} cents, and {entry.total_difference(0, 5_000_000_000)} for rounding")
+}
+// 3645833332604166667 cents, and -8/24 for rounding
+// -3645833332604166667 cents, and 8/24 for rounding
+```
+
+A refund cancels its bill under `:toward_zero`, `:away_from_zero`, `:half_away` and `:half_even`. Under `:down`, those two sums would miss by 4,791,666,666 cents.
+
+| Call on a `RoundedLine` | What it returns |
+|-|-|
+| `term(x)` | `slope * x + offset`, rounded by the rule |
+| `difference(x)` | The exact value less the term, which is negative where the rule rounded up |
+| `sum(from, to)` | The sum of the run's terms |
+| `weighted_sum(from, to)` | The sum of `x * term(x)` |
+| `total_difference(from, to)` | The sum of the run's differences |
+| `first_difference_between(from, to, low, high)` | The first x with `low <= difference(x) <= high`, or none if there isn't one. The limits may be negative |
+
+A `Difference` and a `TotalDifference` each have a `numerator` and a `denominator`, and print as `-22/24`. The denominator is a remainder's, and they aren't reduced. A total's numerator is a `Wide`. The counts and the smallest remainder take no rule.
+
 ## Speed
 These are typical times for a call on random lines, from bench/main.stet on one core of a Xeon server. A plain loop there takes about 6 seconds for two billion terms.
 
@@ -52,6 +93,8 @@ bench/batch.stet asks a million mixed billing and scheduling lines for both sums
 
 A sum or a count of more than 2^60 terms is worked out in pieces of that size, so the longest run takes 16 times as long. A weighted sum's pieces are half that size if the slope's denominator is 2^32 or more. Searches aren't split.
 
+A rule adds 10 to 20 ns to a sum, and a total difference takes about 25 ns more than that. Under `:half_even`, a sum takes up to three times as long as in the table if the line can be exactly a half.
+
 ## What's proved
 These hold for every line, run, bottom row and range, with no limit on a run's length. The claims are at the top of each call in floorsum.stet, and the lemmas behind them are in proofs/.
 - `term` is the line's exact value, rounded down. `remainder` is exactly what that took off, over the least common multiple of the line's two denominators.
@@ -64,10 +107,24 @@ These hold for every line, run, bottom row and range, with no limit on a run's l
 
 proved.stet also derives what a caller relies on, in other words than those claims use: a term and its remainder make up the line's value, a run's two parts add up to the whole, a count is of exactly the grid points under the line, and no match is missed.
 
+These hold under each of the seven rules, for every line, run and range. The claims are in rounded.stet.
+- `term` is the line's exact value, rounded by the rule. `difference` is exactly that value less the term, over the least common multiple of the line's two denominators.
+- Both sums and the total difference equal what a plain loop over the run gives. The total is over that same denominator, and it and a difference print as their two numbers.
+- A first match is inside the run, has its difference in the range, and has no match before it. There's none only if no x in the run matches.
+- None of those six calls can overflow or panic. Each of them ends, and none allocates.
+- A sum, a total difference or a search swaps the axes at most four times as often as the bound above allows a sum or a search, and a weighted sum six times.
+
+laws.stet has the rules that relate two calls. Your own proofs can cite them, as in `proof floorsum.books_balance(bill, from, to)`.
+- `books_balance`: a run's sum plus its total difference is exactly the sum of its unrounded values.
+- `refund_cancels_term` and `refund_cancels_run`: under the four rules named above, negating the numerators of the slope and the offset negates every term, difference, sum, weighted sum and total difference.
+- `down_keeps_term` and `down_keeps_run`: under `:down`, the term, both sums and the first match are the `Line`'s own, and the difference is the remainder.
+
+proved.stet checks each rule in other words too: a term is less than 1 from the value, and on the side that the rule says, or else the nearest with a half going the rule's way.
+
 ### Where the proofs stop
 - The bound on work counts the steps of the loops that the calls have today. A loop that's added later has to end, but isn't counted until `takes_few_steps` names it.
 - The proofs take the claims of Stet's own libraries as given, such as those of `div_wide`, `gcd` and `big`.
-- `stet add` lists a few guards and two calls of `panic`. The eight calls are proved never to set them off, and your own `claim never panics` can rely on that, though its first proof takes a minute or two. Your `must not panic` can't, and rejects the calls, so write `must only panic explicitly` and that claim.
+- `stet add` lists a few guards and two calls of `panic`. The fourteen calls are proved never to set them off, and your own `claim never panics` can rely on that, though its first proof takes a minute or two. Your `must not panic` can't, and rejects the calls, so write `must only panic explicitly` and that claim.
 
 ## What's checked at run time
 Each of these panics, and is tested to.
@@ -75,7 +132,7 @@ Each of these panics, and is tested to.
 - A sum or a product of `Wide`s that you work out yourself, if it doesn't fit in 256 bits.
 
 ## What's only tested
-- That the built code does what's proved of its source. Short runs are compared with plain loops in big integers, and so is one of two billion terms in machine integers. Runs of up to 2^64 - 1 terms are checked by a separate, textbook algorithm, and test/headroom.stet tries those that come closest to overflowing.
+- That the built code does what's proved of its source. Short runs are compared with plain loops in big integers, and so is one of two billion terms in machine integers. Runs of up to 2^64 - 1 terms are checked by a separate, textbook algorithm, and test/headroom.stet tries those that come closest to overflowing. test/rules.stet compares each rule with a loop over a hundred million terms, and tries it on the longest run.
 - That no other loop visits the terms. tests/work.tests holds each call to a budget that grows with its inputs' digits, at every size of denominator and of run.
-- That a program which imports the package can prove its own claims from these. slow/importer.sh tries that for each call. The gate doesn't run it, so run it after changing a proof.
+- That a program which imports the package can prove its own claims from these. slow/importer.sh tries that for each call, and each law in laws.stet. The gate doesn't run it, so run it after changing a proof.
 - The times above are only measured, by hand.

@@ -21,6 +21,14 @@ fn main() {
     Console.print("It first loses at least 9/10 of a cent at {at}: {meter.remainder(at)}.")
   }
 
+  // A contract that takes halves to the even cent gives back exactly what it charged.
+  bill = Line { slope: Fraction(7, 24) }.rounded(:half_even)
+  refund = Line { slope: Fraction(-7, 24) }.rounded(:half_even)
+  for entry in [bill, refund] {
+    (cents, rounding) = (entry.sum(0, requests), entry.total_difference(0, requests))
+    Console.print("The books show {cents} cents, and {rounding} for rounding.")
+  }
+
   // A budget of a billion buys x items that cost 3 and y items that cost 7, if 3x + 7y <= budget.
   budget = Line { slope: Fraction(-3, 7), offset: Fraction(1_000_000_000, 7) }
   baskets = budget.count_on_or_under(0, Int.max_value(), bottom: 0)
