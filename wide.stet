@@ -161,6 +161,14 @@ inline fn multiply_add(factor: Int, word: u64, carry: Int) -> i128 {
   i128(factor) * word + carry
 }
 
+// This doesn't subtract, since the gap between two Wides may not fit one.
+internal fn Wide.is_at_least(self, other: Wide) -> Bool {
+  claim result == (@value() >= other.value())
+  claim never panics
+
+  (@top, @upper, @lower, @bottom) >= (other.top, other.upper, other.lower, other.bottom)
+}
+
 // Returns none if the number doesn't fit.
 pub fn Wide.to_i128(self) -> i128? {
   claim if i128.min_value() <= @value() <= i128.max_value() {

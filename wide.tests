@@ -57,6 +57,24 @@ test "dividing and multiplying by an Int agree with big integers" {
   }
 }
 
+test "comparing agrees with big integers, whichever words differ" {
+  words = [0, 1, u64.max_value()]
+  var numbers = List<Wide>()
+  for top in [Int.min_value(), -1, 0, Int.max_value()] {
+    for upper in words {
+      for lower in words {
+        for bottom in words { numbers.push(Wide { top, upper, lower, bottom }) }
+      }
+    }
+  }
+
+  for a in numbers {
+    for b in numbers {
+      expect a.is_at_least(b) == (a.to_big().compare(b.to_big()) >= 0)
+    }
+  }
+}
+
 expect "{Wide.of(0)} {Wide.of(-42)}" == "0 -42"
 
 expect "{Wide.product(1 << 100, -(1 << 100))}"
