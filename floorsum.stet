@@ -2,7 +2,8 @@
 //
 // A line's *term* at an integer x is `slope * x + offset`, rounded down. Its *remainder* there is
 // the fraction that the rounding took off. A *run* is the x's in `from..to`, which leaves out `to`,
-// and is empty unless `from < to`.
+// and is empty unless `from < to`. Its *running total* at x is the sum of its terms up to and
+// including the one at x.
 //
 // rounded.stet has the calls for other rules than rounding down.
 
@@ -270,6 +271,12 @@ pub fn Line.first_remainder_between(
 
   if fewest > most { return none }
   @quotients().find_remainder(from, to, fewest, most)
+}
+
+// Returns the first x in a run whose running total is at least the budget, or none if there's no
+// such x. Negative terms may take the total below the budget again after that.
+pub fn Line.first_total_at_least(self, from: Int, to: Int, budget: Wide) -> Int? {
+  @rounded(:down).first_total_at_least(from, to, budget)
 }
 
 // A *tick* is 1 over the slope's denominator. The line moves by whole ticks from one x to the next,

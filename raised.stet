@@ -220,6 +220,32 @@ fn Raised.find_by_steps(self, from: Int, to: Int, low: i128, high: i128) -> Int?
   up_to_odd.find_between(from, even else to, odd_low, odd_high) else even
 }
 
+// Returns the first x in the run at which the terms so far add up to at least the budget.
+pub fn Raised.find_total(self, from: Int, to: Int, budget: Wide) -> Int? {
+  if from >= to { return none }
+  if Wide.of(@divide_at(from).0).is_at_least(budget) { return from }
+
+  // No term in this part is negative, and none outside it is positive. So a total that starts short
+  // of the budget can only reach it here, where it never falls.
+  (start, end) = @base.part_that_reaches(from, to, bottom: 0)
+  if start >= end { return none }
+  @bisect_total(from, Int(start), Int(end), budget)
+}
+
+// Returns the first x in `start..end` at which the total since `from` is at least the budget. Each
+// step adds up only the half that it tries, so a long run's pieces aren't gone over again and
+// again.
+fn Raised.bisect_total(self, from: Int, start: Int, end: Int, budget: Wide) -> Int? {
+  var low = start, high = end, before_low = @sum(from, start)
+  while low < high {
+    middle = Int((i128(low) + high - 1) >> 1)
+    total = before_low.add(@sum(low, middle + 1))
+    if total.is_at_least(budget) { high = middle } else { (low, before_low) = (middle + 1, total) }
+  }
+
+  if low < end { low } else { none }
+}
+
 inline fn Raised.by(self, raise: i128) -> Quotients {
   proved require 0 <= raise <= 2 * @base.divisor
   claim @has_raise(result, raise)

@@ -232,6 +232,12 @@ pub fn RoundedLine.first_difference_between(
   raised.find_left(from, to, fewest, most)
 }
 
+// Returns the first x in a run whose running total is at least the budget, or none if there's no
+// such x.
+pub fn RoundedLine.first_total_at_least(self, from: Int, to: Int, budget: Wide) -> Int? {
+  @raised().find_total(from, to, budget)
+}
+
 // Returns the line in whole ticks. Every rule raises a value by some ticks, and then rounds down.
 fn RoundedLine.raised(self) -> Raised {
   claim @has_raised(result)

@@ -142,3 +142,14 @@ pub fn first_difference_between(
 
   none
 }
+
+// Returns the running total at each x of the run.
+pub fn running_totals(line: Line, rule: Rule, from: Int, to: Int) -> List<Integer> {
+  var total = int(0), totals = List<Integer>()
+  for x in from..to {
+    total = total.add(rounded_term(line, rule, x))
+    totals.push(total)
+  }
+
+  totals
+}
