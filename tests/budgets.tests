@@ -1,6 +1,8 @@
 import floorsum { Fraction, Line, Rule, Wide }
-import ./cases { Case, bill, drawdown, highest, lowest }
+import random
+import ./cases { Case, bill, highest, lowest }
 import ./plain
+import ./textbook
 
 const one = Wide.of(1)
 const minus_one = Wide.of(-1)
@@ -115,4 +117,53 @@ test "a budget runs out where a plain loop says" {
       expect first(case, rule, budget) == index.map(at => from + at)
     }
   }
+}
+
+test "the textbook's peak is the highest of a plain loop's totals" {
+  rule = each(Rule.all)
+  for Case { line, from, to } in cases.short_rounding_cases() {
+    if from >= to { continue }
+    totals = plain.running_totals(line, rule, from, to)
+    peak = totals[textbook.find_peak(line, rule, from, to) - from]
+    expect totals.all(total => total.compare(peak) <= 0)
+  }
+}
+
+// What's reported reaches the budget, and the highest total before it doesn't. If nothing is, the
+// highest of all doesn't.
+fn check_by_peak(case: Case, rule: Rule, budget: Wide) {
+  Case { line, from, to } = case
+  found = first(case, rule, budget)
+  if found is some(x) { expect from <= x < to and reaches(case, rule, x, budget) }
+
+  end = found else to
+  if from < end {
+    expect not reaches(case, rule, textbook.find_peak(line, rule, from, end), budget)
+  }
+}
+
+fn reaches(case: Case, rule: Rule, x: Int, budget: Wide) -> Bool {
+  textbook.rounded_sums(case.line, rule, case.from, x + 1).0.compare(budget.to_big()) >= 0
+}
+
+test "no earlier total in a long run reaches the budget" {
+  rule = each(Rule.all)
+  var rng = random.new(13)
+  for index, case in cases.long_rounding_cases() {
+    // The rules take turns, since the textbook is slow.
+    Case { line, from, to } = case
+    if from >= to or index % Rule.all.size != Int(rule) { continue }
+
+    anywhere = Int(from + i128(rng.next()) % (i128(to) - from))
+    for x in [anywhere, textbook.find_peak(line, rule, from, to)] {
+      sum = line.rounded(rule).sum(from, x + 1)
+      check_by_peak(case, rule, sum)
+      check_by_peak(case, rule, sum.add(one))
+    }
+  }
+}
+
+test "nor does one in any run" (case: Case, rule: Rule, budget: i128, factor: i128) {
+  check_by_peak(case, rule, Wide.of(budget))
+  check_by_peak(case, rule, Wide.product(budget, factor))
 }

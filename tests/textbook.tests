@@ -150,6 +150,18 @@ pub fn rounded_sums(line: Line, rule: Rule, from: Int, to: Int) -> (Integer, Int
   (total.sub(with_halves.0).add(without.0), weighted.sub(with_halves.1).add(without.1))
 }
 
+// Returns an x where the running total is highest, in a run that isn't empty. The terms go one way,
+// so that's at an end of the run, or just before they turn negative.
+pub fn find_peak(line: Line, rule: Rule, from: Int, to: Int) -> Int {
+  (_, (_, turn)) = split_by_sign(line, from, to)
+  var peak = from
+  for x in [max(turn, from + 1) - 1, to - 1] {
+    if rounded_sums(line, rule, peak + 1, x + 1).0.sign() > 0 { peak = x }
+  }
+
+  peak
+}
+
 // Whether twice some numerator in the run is from `range.0` to `range.1`, modulo the modulus.
 fn meets(line: Line, run: (Int, Int), range: (Integer, Integer), modulus: Integer) -> Bool {
   from_low = doubled_sums(line, run, int(0).sub(range.0), modulus).0

@@ -3,15 +3,15 @@
 //
 // A test's CPU time is simulated from the work that it does, so it's the same on every machine.
 
-import floorsum { Fraction, Line, Rule }
+import floorsum { Fraction, Line, Rule, Wide }
 import random { Rng }
 import sim
 import tasks
 import ./cases { Case }
 
 // This is about three times what the slowest call takes, if it goes over its run once.
-fn budget(case: Case, passes: Int = 1) -> tasks.Limits {
-  pieces = 1 + Int(max(i128(case.to) - case.from, 0) >> 59)
+fn budget(case: Case, passes: Int = 1, extra_pieces: Int = 0) -> tasks.Limits {
+  pieces = 1 + extra_pieces + Int(max(i128(case.to) - case.from, 0) >> 59)
   digits = case.line.slope.denominator.bit_width()
   tasks.Limits { cpu: :total(2us + 1us * (passes * pieces * (10 + digits)) / 40) }
 }
@@ -60,6 +60,26 @@ fn check_rounded_work(case: Case, edit rng: Rng) {
   }
 }
 
+// A search for a total adds up a part of the run for each binary digit of its length, and two more.
+// Together those have about as many pieces as the run.
+fn search_budget(case: Case) -> tasks.Limits {
+  length = u64(max(i128(case.to) - case.from, 0))
+  budget(case, passes: 2, extra_pieces: Int(length.bit_width()) + 2)
+}
+
+// One target is reached in the run's first half, and the other is never reached.
+fn check_total_work(case: Case) {
+  Case { line, from, to } = case
+  limits = search_budget(case)
+  for target in [line.sum(from, from / 2 + to / 2), Wide.product(1 << 100, 1 << 100)] {
+    expect tasks.isolated(limits, () => line.first_total_at_least(from, to, target)) returns _
+    for rule in Rule.all {
+      rounded = line.rounded(rule)
+      expect tasks.isolated(limits, () => rounded.first_total_at_least(from, to, target)) returns _
+    }
+  }
+}
+
 test "work grows with digits, at every size of denominator and of run" {
   var rng = random.new(5), rounded_rng = random.new(11)
   for denominator_digits in 0..63 {
@@ -71,6 +91,7 @@ test "work grows with digits, at every size of denominator and of run" {
       from = -rng.below(length)
       check_work(Case { line, from, to: from + length }, edit rng)
       check_rounded_work(Case { line, from, to: from + length }, edit rounded_rng)
+      check_total_work(Case { line, from, to: from + length })
     }
   }
 }
@@ -85,6 +106,10 @@ test "and under each rule, where a line has halves or crosses zero" {
   for case in cases.long_rounding_cases() { check_rounded_work(case, edit rng) }
 }
 
+test "and in a search for a total, on all of those" {
+  for case in cases.long_rounding_cases() { check_total_work(case) }
+}
+
 test "the budget is too small to visit a thousand terms" {
   sim.allow_panics(2)
   case = Case { line: Line { slope: cases.pell_slope }, from: 0, to: 1000 }
@@ -92,6 +117,12 @@ test "the budget is too small to visit a thousand terms" {
   expect tasks.isolated(budget(case, passes: 6), () => sum_by_loop(case)) fails tasks.StopReport {
     ..,
   }
+}
+
+test "nor can a search for a total visit ten thousand terms" {
+  sim.allow_panics(1)
+  case = Case { line: Line { slope: cases.pell_slope }, from: 0, to: 10_000 }
+  expect tasks.isolated(search_budget(case), () => sum_by_loop(case)) fails tasks.StopReport { .. }
 }
 
 fn sum_by_loop(case: Case) -> i128 {
