@@ -1,23 +1,26 @@
 // Times each call on random lines, for runs of a few sizes.
 
-import floorsum { Fraction, Line, Rule }
+import floorsum { Fraction, Line, Rule, Wide }
 import random { Rng }
 import extra/timing
 
-data Case { line: Line, count: Int, low: Fraction, high: Fraction }
+data Case { line: Line, count: Int, low: Fraction, high: Fraction, budget: Wide }
 
-// The range is so narrow that a run has about one match, which makes the search go all the way.
+// The range is so narrow that a run has about one match, which makes the search go all the way. The
+// budget runs out near the run's middle.
 fn random_case(edit rng: Rng, denominator_bits: Int, count_bits: Int) -> Case {
   denominator = 1 + rng.below(1 << denominator_bits)
   slope = Fraction(rng.below(denominator), denominator)
   offset = Fraction(rng.below(denominator), denominator)
   count = 1 + rng.below(1 << count_bits)
   low = rng.below(denominator)
+  line = Line { slope, offset }
   Case {
-    line: Line { slope, offset },
+    line,
     count,
     low: Fraction(low, denominator),
     high: Fraction(low + denominator / count, denominator),
+    budget: line.sum(0, count / 2).add(Wide.of(1)),
   }
 }
 
@@ -41,6 +44,10 @@ fn main() {
         case.line.first_remainder_between(0, case.count, case.low, case.high)
       })
 
+      bench.time("first_total_at_least", inputs, case => {
+        case.line.first_total_at_least(0, case.count, case.budget)
+      })
+
       for rule in [Rule.half_up, Rule.half_away, Rule.half_even] {
         bench.time("{rule} sum", inputs, case => case.line.rounded(rule).sum(0, case.count))
         bench.time("{rule} weighted_sum", inputs, case => {
@@ -53,6 +60,10 @@ fn main() {
 
         bench.time("{rule} first_difference_between", inputs, case => {
           case.line.rounded(rule).first_difference_between(0, case.count, case.low, case.high)
+        })
+
+        bench.time("{rule} first_total_at_least", inputs, case => {
+          case.line.rounded(rule).first_total_at_least(0, case.count, case.budget)
         })
       }
 

@@ -1,7 +1,7 @@
 // Visits a hundred million terms under each rule, and compares the package's answers with that.
 // Then it tries the longest run, on the lines whose numbers are largest.
 
-import floorsum { Fraction, Line, RoundedLine, Rule }
+import floorsum { Fraction, Line, RoundedLine, Rule, Wide }
 
 // The line is `(rate * x + shift) / divisor`. It crosses zero in the run, and has many halves.
 const rate = -2_654_435
@@ -10,7 +10,16 @@ const divisor = 1_000_002
 const from = -60_000_000
 const to = 40_000_000
 
-data Answers { sum: i128?, weighted_sum: i128?, total_difference: i128?, first_half: Int? }
+// The running total passes this on its way up, and ends below it.
+const budget = 4_000_000_000_000_000
+
+data Answers {
+  sum: i128?,
+  weighted_sum: i128?,
+  total_difference: i128?,
+  first_half: Int?,
+  runs_out: Int?,
+}
 
 // The prelude's rounding is a second opinion on each rule but half up, which it doesn't have.
 fn round(rule: Rule, value: Int) -> Int {
@@ -29,6 +38,7 @@ fn round(rule: Rule, value: Int) -> Int {
 
 fn by_loop(rule: Rule) -> Answers {
   var sum = 0, weighted_sum: i128 = 0, total_difference = 0, first_half: Int? = none
+  var runs_out: Int? = none
   for x in from..to {
     term = round(rule, rate * x + shift)
     difference = rate * x + shift - term * divisor
@@ -36,9 +46,16 @@ fn by_loop(rule: Rule) -> Answers {
     weighted_sum += i128(x) * term
     total_difference += difference
     if 2 * difference == divisor and first_half is none { first_half = x }
+    if sum >= budget and runs_out is none { runs_out = x }
   }
 
-  Answers { sum: i128(sum), weighted_sum, total_difference: i128(total_difference), first_half }
+  Answers {
+    sum: i128(sum),
+    weighted_sum,
+    total_difference: i128(total_difference),
+    first_half,
+    runs_out,
+  }
 }
 
 fn by_package(rule: Rule) -> Answers {
@@ -48,6 +65,7 @@ fn by_package(rule: Rule) -> Answers {
     weighted_sum: line.weighted_sum(from, to).to_i128(),
     total_difference: line.total_difference(from, to).numerator.to_i128(),
     first_half: line.first_difference_between(from, to, Fraction(1, 2), Fraction(1, 2)),
+    runs_out: line.first_total_at_least(from, to, Wide.of(budget)),
   }
 }
 
@@ -62,6 +80,17 @@ fn longest_run_adds_up(line: RoundedLine) -> Bool {
       == line.weighted_sum(low, cut).add(line.weighted_sum(cut, high))
     and line.total_difference(low, high).numerator == rounding
     and line.first_difference_between(low, high, least, most) == low
+}
+
+// A sum that's passed back as a budget is reached by its own last x, and not just before the
+// answer.
+fn longest_run_reaches_sum(line: RoundedLine, end: Int) -> Bool {
+  (low, high) = (Int.min_value(), Int.max_value())
+  sum = line.sum(low, end)
+  x = line.first_total_at_least(low, high, sum) else return false
+  x < end
+    and line.sum(low, x + 1).to_big().compare(sum.to_big()) >= 0
+    and (x == low or line.sum(low, x).to_big().compare(sum.to_big()) < 0)
 }
 
 fn main() -> u8 {
@@ -80,6 +109,11 @@ fn main() -> u8 {
     for line in fractions.flat_map(slope => fractions.map(offset => Line { slope, offset })) {
       if not longest_run_adds_up(line.rounded(rule)) {
         Log.line("the longest run of {line} doesn't add up under {rule}")
+        return 1
+      }
+
+      if not [-1, Int.max_value()].all(end => longest_run_reaches_sum(line.rounded(rule), end)) {
+        Log.line("a budget for the longest run of {line} runs out in the wrong place under {rule}")
         return 1
       }
     }
