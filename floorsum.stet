@@ -276,7 +276,19 @@ pub fn Line.first_remainder_between(
 // Returns the first x in a run whose running total is at least the budget, or none if there's no
 // such x. Negative terms may take the total below the budget again after that.
 pub fn Line.first_total_at_least(self, from: Int, to: Int, budget: Wide) -> Int? {
-  @rounded(:down).first_total_at_least(from, to, budget)
+  claim if result is some(x) { from <= x < to }
+  claim if result is some(x) { @exact_sum(from, x + 1) >= budget.value() }
+  claim every x in from..(result else to) { @exact_sum(from, x + 1) < budget.value() }
+  claim never panics
+  claim terminates
+  claim never allocates
+
+  down = @rounded(:down)
+  prove every x in from..to { down.exact_sum(from, x + 1) == @exact_sum(from, x + 1) } by {
+    exact_down_sum(down, from, x + 1)
+  }
+
+  down.first_total_at_least(from, to, budget)
 }
 
 // A *tick* is 1 over the slope's denominator. The line moves by whole ticks from one x to the next,

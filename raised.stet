@@ -62,6 +62,11 @@ pub spec fn Raised.exact_sum(self, from: Int, to: Int) -> Int {
   if to <= from { 0 } else { @exact_sum(from, to - 1) + @term(to - 1) }
 }
 
+pub spec fn Raised.reaches(self, from: Int, x: Int, budget: Int) -> Bool {
+  opaque
+  @exact_sum(from, x + 1) >= budget
+}
+
 pub spec fn Raised.exact_weighted_sum(self, from: Int, to: Int) -> Int {
   decreases to - from
 
@@ -222,25 +227,60 @@ fn Raised.find_by_steps(self, from: Int, to: Int, low: i128, high: i128) -> Int?
 
 // Returns the first x in the run at which the terms so far add up to at least the budget.
 pub fn Raised.find_total(self, from: Int, to: Int, budget: Wide) -> Int? {
+  claim if result is some(x) { from <= x < to and @reaches(from, x, budget.value()) }
+  claim every x in from..(result else to) { not @reaches(from, x, budget.value()) }
+  claim never panics
+
   if from >= to { return none }
+  proof first_total(self, from, budget.value())
   if Wide.of(@divide_at(from).0).is_at_least(budget) { return from }
 
   // No term in this part is negative, and none outside it is positive. So a total that starts short
   // of the budget can only reach it here, where it never falls.
   (start, end) = @base.part_that_reaches(from, to, bottom: 0)
-  if start >= end { return none }
-  @bisect_total(from, Int(start), Int(end), budget)
+  proof signs_of_terms(self, from, to, start, end)
+  if start >= end {
+    proof short_from_here(self, from, from + 1, to, budget.value())
+    return none
+  }
+
+  proof short_from_here(self, from, from + 1, start, budget.value())
+  found = @bisect_total(from, Int(start), Int(end), budget)
+  proof {
+    if found is none { short_from_here(self, from, end, to, budget.value()) }
+  }
+
+  found
 }
 
 // Returns the first x in `start..end` at which the total since `from` is at least the budget. Each
-// step adds up only the half that it tries, so a long run's pieces aren't gone over again and
-// again.
+// step adds up only the half that it tries, so the whole search goes over the run once.
 fn Raised.bisect_total(self, from: Int, start: Int, end: Int, budget: Wide) -> Int? {
+  proved require from <= start < end and every x in start..end { @term(x) >= 0 }
+  claim if result is some(x) { start <= x < end and @reaches(from, x, budget.value()) }
+  claim every x in start..(result else end) { not @reaches(from, x, budget.value()) }
+  claim never panics
+
   var low = start, high = end, before_low = @sum(from, start)
   while low < high {
+    invariant start <= low <= high <= end and before_low.value() == @exact_sum(from, low)
+    invariant high == end or @reaches(from, high, budget.value())
+    invariant every x in start..low { not @reaches(from, x, budget.value()) }
+    decreases high - low
+
     middle = Int((i128(low) + high - 1) >> 1)
+    proof {
+      split_total(self, from, low, middle + 1)
+      total_fits(self, from, middle + 1)
+    }
+
     total = before_low.add(@sum(low, middle + 1))
-    if total.is_at_least(budget) { high = middle } else { (low, before_low) = (middle + 1, total) }
+    if total.is_at_least(budget) {
+      high = middle
+    } else {
+      proof short_until_here(self, from, low, middle, budget.value())
+      (low, before_low) = (middle + 1, total)
+    }
   }
 
   if low < end { low } else { none }

@@ -235,7 +235,21 @@ pub fn RoundedLine.first_difference_between(
 // Returns the first x in a run whose running total is at least the budget, or none if there's no
 // such x.
 pub fn RoundedLine.first_total_at_least(self, from: Int, to: Int, budget: Wide) -> Int? {
-  @raised().find_total(from, to, budget)
+  claim if result is some(x) { from <= x < to }
+  claim if result is some(x) { @exact_sum(from, x + 1) >= budget.value() }
+  claim every x in from..(result else to) { @exact_sum(from, x + 1) < budget.value() }
+  claim never panics
+  claim terminates
+  claim never allocates
+
+  raised = @raised()
+  prove every x in from..to {
+    raised.reaches(from, x, budget.value()) == (@exact_sum(from, x + 1) >= budget.value())
+  } by {
+    rounded_sums_in_ticks(self, raised, from, x + 1)
+  }
+
+  raised.find_total(from, to, budget)
 }
 
 // Returns the line in whole ticks. Every rule raises a value by some ticks, and then rounds down.

@@ -68,3 +68,14 @@ proof fn down_sums_in_ticks(down: RoundedLine, quotients: Quotients, from: Int, 
     }
   }
 }
+
+proof fn exact_down_sum(down: RoundedLine, from: Int, to: Int) {
+  require down.rule == :down
+  decreases to - from
+  claim down.exact_sum(from, to) == down.line.exact_sum(from, to)
+
+  if from < to {
+    exact_down_sum(down, from, to - 1)
+    exact_down_term(down, to - 1)
+  }
+}

@@ -163,7 +163,14 @@ proof fn reach_is_exact(quotients: Quotients, bottom: Int, speed: Int, reach: Sm
 }
 
 // `start..end` is the part of the run whose terms reach the bottom.
-spec fn Quotients.reaches_in(self, from: Int, to: Int, bottom: Int, start: Int, end: Int) -> Bool {
+pub spec fn Quotients.reaches_in(
+  self,
+  from: Int,
+  to: Int,
+  bottom: Int,
+  start: Int,
+  end: Int,
+) -> Bool {
   if @rate > 0 {
     start == max(from, -@exact_reach(bottom)) and end == to
   } else if @rate < 0 {
