@@ -18,7 +18,7 @@ part laws, rounded, proofs/laws, proofs/rounded, proofs/ticks
 import ./division { bits, divide, floor_divide_wide, gcd, quotient_is_unique }
 import ./moments { product_within }
 import ./quotients { Quotients, pieces, ramp_term }
-import ./raised { Raised }
+import ./raised { Raised, search_pieces, takes_few_sums }
 import ./wide { full_product, high_word, low_word }
 
 pub type Wide = wide.Wide
@@ -100,7 +100,8 @@ pub spec fn Line.has_remainder_between(self, x: Int, low: Fraction, high: Fracti
 
 // A call splits its run into at most this many pieces. In each, Euclid's algorithm swaps the axes
 // at most once for each binary digit of the slope's denominator, and a greatest common divisor
-// takes at most two steps for each. Those are all the loops that the calls below have.
+// takes at most two steps for each. Those are all the loops that the calls below have, apart from
+// the one that `takes_few_sums` counts.
 spec fn takes_few_steps(line: Line, max_pieces: Int) -> Bool {
   digits = bits(line.slope.denominator)
   Quotients.large_run.calls.size <= max_pieces
@@ -279,6 +280,7 @@ pub fn Line.first_total_at_least(self, from: Int, to: Int, budget: Wide) -> Int?
   claim if result is some(x) { from <= x < to }
   claim if result is some(x) { @exact_sum(from, x + 1) >= budget.value() }
   claim every x in from..(result else to) { @exact_sum(from, x + 1) < budget.value() }
+  claim takes_few_steps(self, 4 * search_pieces(from, to)) and takes_few_sums(from, to)
   claim never panics
   claim terminates
   claim never allocates

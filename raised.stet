@@ -3,7 +3,7 @@
 
 part proofs/raised
 
-import ./division { quotient_is_unique }
+import ./division { bits, quotient_is_unique }
 import ./halved { Halved }
 import ./moments { is_within, product_within }
 import ./proofs/ramps
@@ -225,10 +225,21 @@ fn Raised.find_by_steps(self, from: Int, to: Int, low: i128, high: i128) -> Int?
   up_to_odd.find_between(from, even else to, odd_low, odd_high) else even
 }
 
+// A search for a total takes a sum to start with, and one for each binary digit of the run's
+// length.
+pub spec fn takes_few_sums(from: Int, to: Int) -> Bool {
+  Raised.sum.calls.size <= bits(to - from) + 1
+}
+
+// Together, those sums have at most this many pieces.
+pub spec fn search_pieces(from: Int, to: Int) -> Int { pieces(from, to, 1 << 60) + bits(to - from) }
+
 // Returns the first x in the run at which the terms so far add up to at least the budget.
 pub fn Raised.find_total(self, from: Int, to: Int, budget: Wide) -> Int? {
   claim if result is some(x) { from <= x < to and @reaches(from, x, budget.value()) }
   claim every x in from..(result else to) { not @reaches(from, x, budget.value()) }
+  claim @base.takes_pieces(4 * search_pieces(from, to))
+  claim takes_few_sums(from, to)
   claim never panics
 
   if from >= to { return none }
@@ -245,6 +256,7 @@ pub fn Raised.find_total(self, from: Int, to: Int, budget: Wide) -> Int? {
   }
 
   proof short_from_here(self, from, from + 1, start, budget.value())
+  proof more_pieces(search_pieces(from, end), search_pieces(from, to), bits(@base.divisor))
   found = @bisect_total(from, Int(start), Int(end), budget)
   proof {
     if found is none { short_from_here(self, from, end, to, budget.value()) }
@@ -259,13 +271,19 @@ fn Raised.bisect_total(self, from: Int, start: Int, end: Int, budget: Wide) -> I
   proved require from <= start < end and every x in start..end { @term(x) >= 0 }
   claim if result is some(x) { start <= x < end and @reaches(from, x, budget.value()) }
   claim every x in start..(result else end) { not @reaches(from, x, budget.value()) }
+  claim @base.takes_pieces(4 * search_pieces(from, end))
+  claim takes_few_sums(from, end)
   claim never panics
 
   var low = start, high = end, before_low = @sum(from, start)
+  spec var spent = pieces(from, start, 1 << 60)
   while low < high {
     invariant start <= low <= high <= end and before_low.value() == @exact_sum(from, low)
     invariant high == end or @reaches(from, high, budget.value())
     invariant every x in start..low { not @reaches(from, x, budget.value()) }
+    invariant @base.takes_pieces(4 * spent)
+    invariant spent + pieces_to_bisect(high - low) <= search_pieces(from, end)
+    invariant Raised.sum.calls.size + bits(high - low) <= bits(end - from) + 1
     decreases high - low
 
     middle = Int((i128(low) + high - 1) >> 1)
@@ -275,6 +293,7 @@ fn Raised.bisect_total(self, from: Int, start: Int, end: Int, budget: Wide) -> I
     }
 
     total = before_low.add(@sum(low, middle + 1))
+    spec spent += pieces(low, middle + 1, 1 << 60)
     if total.is_at_least(budget) {
       high = middle
     } else {
@@ -283,6 +302,7 @@ fn Raised.bisect_total(self, from: Int, start: Int, end: Int, budget: Wide) -> I
     }
   }
 
+  proof more_pieces(spent, search_pieces(from, end), bits(@base.divisor))
   if low < end { low } else { none }
 }
 

@@ -238,6 +238,7 @@ pub fn RoundedLine.first_total_at_least(self, from: Int, to: Int, budget: Wide) 
   claim if result is some(x) { from <= x < to }
   claim if result is some(x) { @exact_sum(from, x + 1) >= budget.value() }
   claim every x in from..(result else to) { @exact_sum(from, x + 1) < budget.value() }
+  claim takes_few_steps(@line, 4 * search_pieces(from, to)) and takes_few_sums(from, to)
   claim never panics
   claim terminates
   claim never allocates

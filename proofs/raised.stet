@@ -238,3 +238,11 @@ proof fn short_until_here(raised: Raised, from: Int, start: Int, last: Int, budg
     short_until_here(raised, from, start, last - 1, budget)
   }
 }
+
+// Each step halves the count, and has at most one piece that isn't full.
+spec fn pieces_to_bisect(count: Int) -> Int { count / (1 << 60) + bits(count) }
+
+proof fn more_pieces(fewer: Int, more: Int, digits: Int) {
+  require fewer <= more, digits >= 0
+  claim fewer * digits <= more * digits
+}

@@ -60,11 +60,11 @@ fn check_rounded_work(case: Case, edit rng: Rng) {
   }
 }
 
-// A search for a total adds up a part of the run for each binary digit of its length, and two more.
+// A search for a total adds up a part of the run for each binary digit of its length, and one more.
 // Together those have about as many pieces as the run.
 fn search_budget(case: Case) -> tasks.Limits {
   length = u64(max(i128(case.to) - case.from, 0))
-  budget(case, passes: 2, extra_pieces: Int(length.bit_width()) + 2)
+  budget(case, passes: 2, extra_pieces: Int(length.bit_width()) + 1)
 }
 
 // One target is reached in the run's first half, and the other is never reached.
