@@ -185,6 +185,32 @@ proof fn scaling_keeps_order(numerator: Int, denominator: Int, factor: Int, limi
   claim (gap >= 0) == (scaled >= 0) and (gap <= 0) == (scaled <= 0)
 }
 
+// Nobody is cut off before their bill has come to the budget, and nobody's bill comes to it without
+// that x or an earlier one being reported.
+pub proof fn budget_agrees_with_bill(line: Line, from: Int, to: Int, budget: Wide, x: Int) {
+  require Int.min_value() <= from <= x < to <= Int.max_value()
+
+  spec first = line.first_total_at_least(from, to, budget)
+  spec is_used_up = line.sum(from, x + 1).value() >= budget.value()
+  claim if first == x { is_used_up }
+  claim if is_used_up { first is some(at) and from <= at <= x }
+}
+
+pub proof fn budget_agrees_with_rounded_bill(
+  rounded: RoundedLine,
+  from: Int,
+  to: Int,
+  budget: Wide,
+  x: Int,
+) {
+  require Int.min_value() <= from <= x < to <= Int.max_value()
+
+  spec first = rounded.first_total_at_least(from, to, budget)
+  spec is_used_up = rounded.sum(from, x + 1).value() >= budget.value()
+  claim if first == x { is_used_up }
+  claim if is_used_up { first is some(at) and from <= at <= x }
+}
+
 // A caller's own sum of Wides is never refused if it fits. The claim on `add` only covers the calls
 // that return.
 pub fn sum_that_fits(a: Wide, b: Wide) -> Wide {

@@ -121,6 +121,24 @@ fn down(line: Line, from: Int, to: Int) -> (i128, Wide) {
   (line.rounded(:down).term(from), line.rounded(:down).weighted_sum(from, to))
 }
 
+fn runs_out(line: Line, from: Int, to: Int, budget: Wide) -> Int? {
+  claim if result is some(x) { from <= x < to and line.sum(from, x + 1).value() >= budget.value() }
+  claim every x in from..(result else to) { line.exact_sum(from, x + 1) < budget.value() }
+  claim result == line.rounded(:down).first_total_at_least(from, to, budget)
+  claim never panics
+
+  proof floorsum.down_keeps_budget(line, from, to, budget)
+  line.first_total_at_least(from, to, budget)
+}
+
+fn rounded_runs_out(rounded: RoundedLine, from: Int, to: Int, cents: Int) -> Int? {
+  claim if result is some(x) { from <= x < to and rounded.sum(from, x + 1).value() >= cents }
+  claim every x in from..(result else to) { rounded.exact_sum(from, x + 1) < cents }
+  claim never panics
+
+  rounded.first_total_at_least(from, to, Wide.of(cents))
+}
+
 fn conversions(total: Wide) -> Text {
   claim never panics
 
@@ -143,6 +161,8 @@ fn main() {
   _ = refund_cancels(7, 9)
   _ = refunded_run(rounded, rounded, 0, 9)
   _ = down(line, 0, 9)
+  _ = runs_out(line, 0, 9, Wide.of(3))
+  _ = rounded_runs_out(rounded, 0, 9, 3)
 }
 END
 
