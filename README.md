@@ -1,5 +1,5 @@
 # floorsum
-A Stet package that totals billions of rounded-down linear terms in a few Euclid-like steps, and finds the first term whose remainder falls in a range. Every answer is exact, including for negative slopes and offsets. It can also round by a contract's own rule, and say what that rounding cost.
+A Stet package that totals billions of rounded-down linear terms in a few Euclid-like steps, and finds the first term whose remainder falls in a range. Every answer is exact, including for negative slopes and offsets. It can also round by a contract's own rule, say what that rounding cost, and find where a prepaid budget runs out.
 
 Add it to your project with `stet add PATH/TO/THIS/FOLDER local/floorsum`, and then:
 
@@ -33,6 +33,7 @@ Each is a method of a `Line`. A *run* is the integers x in `from..to`, so it lea
 | `count_under(from, to, bottom)` | The same, without the points that are on the line |
 | `smallest_remainder(from, to)` | The smallest `remainder`, and the first x that it's `at`. It's none for an empty run |
 | `first_remainder_between(from, to, low, high)` | The first x with `low <= remainder(x) <= high`, or none if there isn't one |
+| `first_total_at_least(from, to, budget)` | The first x with `sum(from, x + 1) >= budget`, or none if there isn't one |
 
 - **Inputs** may be any Ints, except that a denominator has to be positive. Any other panics, so check one that comes from outside with `Denominator.of(n)`.
 - **Sums and counts** are `Wide`s, which have 256 bits and hold any answer. Print one, or convert it with `to_big()`, `to_i128()` or `to_int()`. The last two return none if it doesn't fit.
@@ -76,13 +77,38 @@ A refund cancels its bill under `:toward_zero`, `:away_from_zero`, `:half_away` 
 | `weighted_sum(from, to)` | The sum of `x * term(x)` |
 | `total_difference(from, to)` | The sum of the run's differences |
 | `first_difference_between(from, to, low, high)` | The first x with `low <= difference(x) <= high`, or none if there isn't one. The limits may be negative |
+| `first_total_at_least(from, to, budget)` | The first x with `sum(from, x + 1) >= budget`, or none if there isn't one |
 
 A `Difference` and a `TotalDifference` each have a `numerator` and a `denominator`, and print as `-22/24`. The denominator is a remainder's, and they aren't reduced. A total's numerator is a `Wide`. The counts and the smallest remainder take no rule.
+
+## Where a budget runs out
+`first_total_at_least` charges each term of a run against a budget in turn, and returns the first x at which the running total is at least the budget. A `Line` and a `RoundedLine` both have it.
+
+The budget is a `Wide`, so a sum can be passed straight back as one. `Wide.of` makes one from an ordinary integer:
+
+```stet
+import local/floorsum { Fraction, Line, Wide }
+
+fn main() {
+  prepaid = 1_000_000_000_000_000_000  // This is an Int.
+  bill = Line { slope: Fraction(7, 24) }.rounded(:half_even)
+  if bill.first_total_at_least(1000, 5_000_000_000, Wide.of(prepaid)) is some(x) {
+    Console.print("{x} brings the bill to {bill.sum(1000, x + 1)}")
+    // 2618614683 brings the bill to 1000000000510117568
+  }
+}
+```
+
+- The running total at x includes the term at x, and a total that equals the budget has reached it. An empty run gives none.
+- Terms and budgets may be negative. The answer is the first x to reach the budget, even if later terms take the total below it again.
+- If the run has no end in sight, pass `Int.max_value()` for `to`.
+
+The answer is proved right for every line, run, rule and budget, and takes a few microseconds for billions of terms. The next two sections have the details.
 
 ## Speed
 These are typical times for a call on random lines, from bench/main.stet on one core of a Xeon server. A plain loop there takes about 6 seconds for two billion terms.
 
-| Denominators up to | Terms up to | Sum or count | Weighted sum | Either search |
+| Denominators up to | Terms up to | Sum or count | Weighted sum | Either search for a remainder |
 |-|-|-|-|-|
 | 2^4 | 4 | 25 ns | 35 ns | 30 ns |
 | 2^10 | 2^32 | 50 ns | 70 ns | 50 ns |
@@ -91,9 +117,11 @@ These are typical times for a call on random lines, from bench/main.stet on one 
 
 bench/batch.stet asks a million mixed billing and scheduling lines for both sums, both counts and both searches, and takes about 440 ns a line.
 
-A sum or a count of more than 2^60 terms is worked out in pieces of that size, so the longest run takes 16 times as long. A weighted sum's pieces are half that size if the slope's denominator is 2^32 or more. Searches aren't split.
+A sum or a count of more than 2^60 terms is worked out in pieces of that size, so the longest run takes 16 times as long. A weighted sum's pieces are half that size if the slope's denominator is 2^32 or more. Searches for a remainder or a difference aren't split.
 
 A rule adds 10 to 20 ns to a sum, and a total difference takes about 25 ns more than that. Under `:half_even`, a sum takes up to three times as long as in the table if the line can be exactly a half.
+
+`first_total_at_least` bisects the run, and takes a sum for each binary digit of its length. For the table's four rows, that's about 0.1, 2, 3 and 10 µs, and up to three times as long under `:half_even`. The slowest that we've measured is about 110 µs, under `:half_even` on the longest run.
 
 ## What's proved
 These hold for every line, run, bottom row and range, with no limit on a run's length. The claims are at the top of each call in floorsum.stet, and the lemmas behind them are in proofs/.
@@ -114,17 +142,23 @@ These hold under each of the seven rules, for every line, run and range. The cla
 - None of those six calls can overflow or panic. Each of them ends, and none allocates.
 - A sum, a total difference or a search swaps the axes at most four times as often as the bound above allows a sum or a search, and a weighted sum six times.
 
+These hold of `first_total_at_least`, on a plain line and under each rule, for every run and budget.
+- The x that it returns is in the run, a plain loop's running total there is at least the budget, and no earlier one is. There's none only if no running total reaches the budget.
+- It can't overflow or panic, it ends, and it doesn't allocate.
+- It takes at most one sum for each binary digit of the run's length, and one more. It swaps the axes at most four times as often as the bound above allows one sum of the whole run, and a short sum for each of those digits.
+- proved.stet derives that it agrees with the bill: `sum(from, x + 1)` is at least the budget at the x that's returned, and at no earlier x in the run.
+
 laws.stet has the rules that relate two calls. Your own proofs can cite them, as in `proof floorsum.books_balance(bill, from, to)`.
 - `books_balance`: a run's sum plus its total difference is exactly the sum of its unrounded values.
 - `refund_cancels_term` and `refund_cancels_run`: under the four rules named above, negating the numerators of the slope and the offset negates every term, difference, sum, weighted sum and total difference.
-- `down_keeps_term` and `down_keeps_run`: under `:down`, the term, both sums and the first match are the `Line`'s own, and the difference is the remainder.
+- `down_keeps_term`, `down_keeps_run` and `down_keeps_budget`: under `:down`, the term, both sums, the first match and the x where a budget runs out are the `Line`'s own, and the difference is the remainder.
 
 proved.stet checks each rule in other words too: a term is less than 1 from the value, and on the side that the rule says, or else the nearest with a half going the rule's way.
 
 ### Where the proofs stop
-- The bound on work counts the steps of the loops that the calls have today. A loop that's added later has to end, but isn't counted until `takes_few_steps` names it.
+- The bound on work counts the steps of the loops that the calls have today. A loop that's added later has to end, but isn't counted until `takes_few_steps` or `takes_few_sums` names it.
 - The proofs take the claims of Stet's own libraries as given, such as those of `div_wide`, `gcd` and `big`.
-- `stet add` lists a few guards and two calls of `panic`. The fourteen calls are proved never to set them off, and your own `claim never panics` can rely on that, though its first proof takes a minute or two. Your `must not panic` can't, and rejects the calls, so write `must only panic explicitly` and that claim.
+- `stet add` lists a few guards and two calls of `panic`. The sixteen calls are proved never to set them off, and your own `claim never panics` can rely on that, though its first proof takes a minute or two. Your `must not panic` can't, and rejects the calls, so write `must only panic explicitly` and that claim.
 
 ## What's checked at run time
 Each of these panics, and is tested to.
@@ -132,7 +166,7 @@ Each of these panics, and is tested to.
 - A sum or a product of `Wide`s that you work out yourself, if it doesn't fit in 256 bits.
 
 ## What's only tested
-- That the built code does what's proved of its source. Short runs are compared with plain loops in big integers, and so is one of two billion terms in machine integers. Runs of up to 2^64 - 1 terms are checked by a separate, textbook algorithm, and test/headroom.stet tries those that come closest to overflowing. test/rules.stet compares each rule with a loop over a hundred million terms, and tries it on the longest run.
+- That the built code does what's proved of its source. Short runs are compared with plain loops in big integers, and so is one of two billion terms in machine integers. Runs of up to 2^64 - 1 terms are checked by a separate, textbook algorithm, and test/headroom.stet tries those that come closest to overflowing. test/rules.stet compares each rule with a loop over a hundred million terms, and tries it on the longest run. tests/budgets.tests compares where a budget runs out with a plain loop, and on long runs with the textbook algorithm.
 - That no other loop visits the terms. tests/work.tests holds each call to a budget that grows with its inputs' digits, at every size of denominator and of run.
 - That a program which imports the package can prove its own claims from these. slow/importer.sh tries that for each call, and each law in laws.stet. The gate doesn't run it, so run it after changing a proof.
 - The times above are only measured, by hand.
