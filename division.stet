@@ -101,7 +101,7 @@ pub inline fn floor_divide(n: Int, divisor: Int) -> (Int, Int) {
 
   // A search that starts afresh can get stuck without these.
   spec quotient = Int(size / u64(divisor))
-  prove size == if n < 0 { -1 - n } else { n }
+  prove size == if n < 0 { -1 - n } else { n }                           // The first flip.
   prove quotient ^ sign == if n < 0 { -1 - quotient } else { quotient }  // The second flip.
   (Int(size / u64(divisor)) ^ sign, Flip.if_negative(n).mirror(Int(size % u64(divisor)), divisor))
 }

@@ -93,8 +93,4 @@ pub proof fn down_keeps_run(line: Line, from: Int, to: Int, low: Fraction, high:
 pub proof fn down_keeps_budget(line: Line, from: Int, to: Int, budget: Wide) {
   spec down = line.rounded(:down)
   claim down.first_total_at_least(from, to, budget) == line.first_total_at_least(from, to, budget)
-
-  prove every x in from..to { down.exact_sum(from, x + 1) == line.exact_sum(from, x + 1) } by {
-    exact_down_sum(down, from, x + 1)
-  }
 }

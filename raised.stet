@@ -243,20 +243,15 @@ pub fn Raised.find_total(self, from: Int, to: Int, budget: Wide) -> Int? {
   claim never panics
 
   if from >= to { return none }
-  proof first_total(self, from, budget.value())
   if Wide.of(@divide_at(from).0).is_at_least(budget) { return from }
 
   // No term in this part is negative, and none outside it is positive. So a total that starts short
   // of the budget can only reach it here, where it never falls.
   (start, end) = @base.part_that_reaches(from, to, bottom: 0)
   proof signs_of_terms(self, from, to, start, end)
-  if start >= end {
-    proof short_from_here(self, from, from + 1, to, budget.value())
-    return none
-  }
+  if start >= end { return none }
 
-  proof short_from_here(self, from, from + 1, start, budget.value())
-  proof more_pieces(search_pieces(from, end), search_pieces(from, to), bits(@base.divisor))
+  proof short_from_here(self, from, from + 1, start, budget.value())  // No earlier x reaches it.
   found = @bisect_total(from, Int(start), Int(end), budget)
   proof {
     if found is none { short_from_here(self, from, end, to, budget.value()) }
@@ -276,10 +271,14 @@ fn Raised.bisect_total(self, from: Int, start: Int, end: Int, budget: Wide) -> I
   claim never panics
 
   var low = start, high = end, before_low = @sum(from, start)
-  spec var spent = pieces(from, start, 1 << 60)
+  spec var spent = pieces(from, start, 1 << 60)  // The pieces that have been added up so far.
   while low < high {
     invariant start <= low <= high <= end and before_low.value() == @exact_sum(from, low)
+
+    // The answer is no later than `high`, if there is one.
     invariant high == end or @reaches(from, high, budget.value())
+
+    // And it's no earlier than `low`.
     invariant every x in start..low { not @reaches(from, x, budget.value()) }
     invariant @base.takes_pieces(4 * spent)
     invariant spent + pieces_to_bisect(high - low) <= search_pieces(from, end)
@@ -302,7 +301,6 @@ fn Raised.bisect_total(self, from: Int, start: Int, end: Int, budget: Wide) -> I
     }
   }
 
-  proof more_pieces(spent, search_pieces(from, end), bits(@base.divisor))
   if low < end { low } else { none }
 }
 

@@ -74,8 +74,5 @@ proof fn exact_down_sum(down: RoundedLine, from: Int, to: Int) {
   decreases to - from
   claim down.exact_sum(from, to) == down.line.exact_sum(from, to)
 
-  if from < to {
-    exact_down_sum(down, from, to - 1)
-    exact_down_term(down, to - 1)
-  }
+  if from < to { exact_down_sum(down, from, to - 1) }
 }

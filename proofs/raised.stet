@@ -175,10 +175,6 @@ proof fn left_fits(raised: Raised, from: Int, to: Int, sum_of_xs: Int) {
   product_within(base.shift, 1 << 126, to - from, 1 << 64)
 }
 
-proof fn first_total(raised: Raised, from: Int, budget: Int) {
-  claim raised.reaches(from, from, budget) == (raised.term(from) >= budget)
-}
-
 proof fn split_total(raised: Raised, from: Int, cut: Int, to: Int) {
   require from <= cut <= to
   decreases to - cut
@@ -195,7 +191,6 @@ proof fn total_fits(raised: Raised, from: Int, to: Int) {
   if from < to {
     total_fits(raised, from, to - 1)
     product_within(raised.base.rate, 1 << 63, to - 1, 1 << 63)
-    prove is_within(raised.base.term(to - 1), 1 << 127)
   }
 }
 
@@ -220,10 +215,7 @@ proof fn short_from_here(raised: Raised, from: Int, start: Int, end: Int, budget
   decreases end - start
   claim every x in start..end { not raised.reaches(from, x, budget) }
 
-  if start < end {
-    prove not raised.reaches(from, start, budget)
-    short_from_here(raised, from, start + 1, end, budget)
-  }
+  if start < end { short_from_here(raised, from, start + 1, end, budget) }
 }
 
 // And it was short already, if no term on the way there was negative.
@@ -233,16 +225,8 @@ proof fn short_until_here(raised: Raised, from: Int, start: Int, last: Int, budg
   decreases last - start
   claim every x in start..=last { not raised.reaches(from, x, budget) }
 
-  if start < last {
-    prove not raised.reaches(from, last - 1, budget)
-    short_until_here(raised, from, start, last - 1, budget)
-  }
+  if start < last { short_until_here(raised, from, start, last - 1, budget) }
 }
 
 // Each step halves the count, and has at most one piece that isn't full.
 spec fn pieces_to_bisect(count: Int) -> Int { count / (1 << 60) + bits(count) }
-
-proof fn more_pieces(fewer: Int, more: Int, digits: Int) {
-  require fewer <= more, digits >= 0
-  claim fewer * digits <= more * digits
-}
