@@ -124,41 +124,55 @@ A rule adds 10 to 20 ns to a sum, and a total difference takes about 25 ns more 
 `first_total_at_least` bisects the run, and takes a sum for each binary digit of its length. For the table's four rows, that's about 0.1, 2, 3 and 10 µs, and up to three times as long under `:half_even`. The slowest that we've measured is about 110 µs, under `:half_even` on the longest run.
 
 ## What's proved
-These hold for every line, run, bottom row and range, with no limit on a run's length. The claims are at the top of each call in floorsum.stet, and the lemmas behind them are in proofs/.
-- `term` is the line's exact value, rounded down. `remainder` is exactly what that took off, over the least common multiple of the line's two denominators.
-- Both sums and both counts equal what a plain loop over the run gives.
+These hold for every line, rule, run, bottom row, range and budget, with no limit on a run's length. The claims are at the top of each call in floorsum.stet and rounded.stet, and the lemmas behind them are in proofs/.
+
+### The answers
+- `term` is the line's exact value, rounded down or by the rule.
+- `remainder` and `difference` are exactly that value less the term.
+- Every sum, weighted sum, count and total difference equals what a plain loop over the run gives.
+- A remainder, a difference and a total difference are each over the least common multiple of the line's two denominators.
 - `smallest_remainder` returns the smallest remainder in the run, and the earliest x that has it. It's none only for an empty run.
-- A first match is inside the run, has its remainder in the range, and has no match before it. There's none only if no x in the run matches.
-- None of those eight calls can overflow or panic. Each of them ends, and none allocates.
-- Euclid's algorithm swaps the axes at most once for each binary digit of the slope's denominator. A search does that once. A sum or a count does it at most once for each 2^60 terms, rounded up, and a weighted sum for each 2^59. A remainder's greatest common divisor takes at most two steps for each of those digits.
-- Adding, multiplying and dividing `Wide`s is exact, and so are `to_int`, `to_i128` and `to_big`. None of them panics, unless a sum or a product doesn't fit in 256 bits, or a divisor isn't positive. A `Wide` or a `Remainder` prints as its decimal digits.
+- A search for a range returns the earliest x in the run whose remainder or difference is in the range. It's none only if no x matches.
+- `first_total_at_least` returns the earliest x in the run at which a plain loop's running total is at least the budget. It's none only if no running total is.
+- None of the sixteen calls in the two tables of calls can overflow or panic. Each of them ends, and none allocates.
 
-proved.stet also derives what a caller relies on, in other words than those claims use: a term and its remainder make up the line's value, a run's two parts add up to the whole, a count is of exactly the grid points under the line, and no match is missed.
+### The work
+Euclid's algorithm works by swapping the axes. If the slope's denominator has d binary digits, a call makes at most this many swaps. A part of 2^60 or 2^59 terms counts as a whole one.
 
-These hold under each of the seven rules, for every line, run and range. The claims are in rounded.stet.
-- `term` is the line's exact value, rounded by the rule. `difference` is exactly that value less the term, over the least common multiple of the line's two denominators.
-- Both sums and the total difference equal what a plain loop over the run gives. The total is over that same denominator, and it and a difference print as their two numbers.
-- A first match is inside the run, has its difference in the range, and has no match before it. There's none only if no x in the run matches.
-- None of those six calls can overflow or panic. Each of them ends, and none allocates.
-- A sum, a total difference or a search swaps the axes at most four times as often as the bound above allows a sum or a search, and a weighted sum six times.
+| Call | On a `Line` | On a `RoundedLine` |
+|-|-|-|
+| A term, a remainder or a difference | 0 | 0 |
+| The smallest remainder, or a search for a range | d | 4d |
+| A sum, a count or a total difference | d for each 2^60 terms | 4d for each 2^60 terms |
+| A weighted sum | d for each 2^59 terms | 6d for each 2^59 terms |
+| `first_total_at_least` | 4d for each 2^60 terms, plus 4d for each binary digit of the run's length | The same |
 
-These hold of `first_total_at_least`, on a plain line and under each rule, for every run and budget.
-- The x that it returns is in the run, a plain loop's running total there is at least the budget, and no earlier one is. There's none only if no running total reaches the budget.
-- It can't overflow or panic, it ends, and it doesn't allocate.
-- It takes at most one sum for each binary digit of the run's length, and one more. It swaps the axes at most four times as often as the bound above allows one sum of the whole run, and a short sum for each of those digits.
-- proved.stet derives that it agrees with the bill: `sum(from, x + 1)` is at least the budget at the x that's returned, and at no earlier x in the run.
+`first_total_at_least` takes at most one sum for each binary digit of the run's length, and one more. Finding a common denominator takes at most 2d steps.
 
-laws.stet has the rules that relate two calls. Your own proofs can cite them, as in `proof floorsum.books_balance(bill, from, to)`.
+### Wides and printing
+- A `Wide`'s `add` and `mul` are exact, and panic only if the answer doesn't fit in 256 bits.
+- Its `floor_div` rounds the exact quotient down, and panics only if the divisor isn't positive.
+- `to_int`, `to_i128` and `to_big` keep the value and never panic. The first two are none only if it doesn't fit.
+- A `Wide` prints as its decimal digits. A remainder, a difference or a total difference prints as its two numbers.
+
+### How the calls agree
+laws.stet has these. Your own proofs can cite them, as in `proof floorsum.books_balance(bill, from, to)`.
 - `books_balance`: a run's sum plus its total difference is exactly the sum of its unrounded values.
-- `refund_cancels_term` and `refund_cancels_run`: under the four rules named above, negating the numerators of the slope and the offset negates every term, difference, sum, weighted sum and total difference.
+- `refund_cancels_term` and `refund_cancels_run`: negating the numerators of the slope and the offset negates every term, difference, sum, weighted sum and total difference. That's under `:toward_zero`, `:away_from_zero`, `:half_away` and `:half_even`.
 - `down_keeps_term`, `down_keeps_run` and `down_keeps_budget`: under `:down`, the term, both sums, the first match and the x where a budget runs out are the `Line`'s own, and the difference is the remainder.
 
-proved.stet checks each rule in other words too: a term is less than 1 from the value, and on the side that the rule says, or else the nearest with a half going the rule's way.
+proved.stet states the main rules a second time in other words, so that a slip in a claim's definitions would show.
+- A term and its remainder or difference make up the line's value.
+- A term is less than 1 from the value. It's on the side that the rule says, or else it's the nearest, with a half going the rule's way.
+- However a plain line's run is cut in two, the parts' sums and counts add up to the whole's.
+- A count is of exactly the grid points under the line, and no search for a range misses a match.
+- A budget agrees with the bill: `sum(from, x + 1)` is at least the budget at the x that's returned, and at no earlier x in the run.
 
 ### Where the proofs stop
-- The bound on work counts the steps of the loops that the calls have today. A loop that's added later has to end, but isn't counted until `takes_few_steps` or `takes_few_sums` names it.
+- The bounds on work count the steps of the loops that the calls have today. A loop that's added later has to end, but isn't counted until `takes_few_steps` or `takes_few_sums` names it.
+- That no call allocates is checked in this package's own build. It isn't checked again in a program that imports it, or for JavaScript.
 - The proofs take the claims of Stet's own libraries as given, such as those of `div_wide`, `gcd` and `big`.
-- `stet add` lists a few guards and two calls of `panic`. The sixteen calls are proved never to set them off, and your own `claim never panics` can rely on that, though its first proof takes a minute or two. Your `must not panic` can't, and rejects the calls, so write `must only panic explicitly` and that claim.
+- `stet add` lists some unproved guards and two calls of `panic`. The sixteen calls are proved never to set them off. Even so, a module of yours that says `must not panic` is refused if it reaches them. Write `must only panic explicitly` there, and `claim never panics` on your function. The first proof of that claim takes a minute or two.
 
 ## What's checked at run time
 Each of these panics, and is tested to.
