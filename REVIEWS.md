@@ -9,7 +9,7 @@ All of it was run from a separate project that imports the package.
 - The cases had all seven rules, the ends of Int, sizes around 2^32 and 2^58 to 2^62, Fibonacci and Pell slopes, exact halves, lines that cross zero inside the run, and empty and reversed runs. Limits, bottom rows and budgets were built from a known answer, and then moved by one either way. Budgets went to both ends of a `Wide`, and each was also printed, converted and divided.
 - README.md's examples and its table of rules give what it says. The demo runs, and slow/importer.sh passes.
 - A denominator of 0 or -24 panics, whether it's passed to `Fraction`, written in a record or assigned to the field.
-- bench/main.stet's best times are within about a third of README.md's table, apart from the first row's search for a range, at 43 ns for 30. The slowest search for a budget took 118 µs, under `:half_even` with about 2^64 terms.
+- bench/main.stet's best times, on a noisy machine, are 1 to 1.5 times those in README.md's table. The slowest search for a budget took 118 µs, under `:half_even` with about 2^64 terms.
 - `stet prove --list-claims` calls thirteen calls' claims "weak". That didn't hold up where it was tried: a `sum` that returns 0 is refused as false. So are two searches that return none, and a `:half_away` that takes every half up.
 
 ### For the owner to decide
