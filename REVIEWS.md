@@ -19,3 +19,21 @@ README.md or NOTES.md states each of these, so none is a bug. But each could cat
 3. **`==` says that equal remainders differ, if they're written differently.** At x = 1, the remainders of the slopes 1/2 and 2/4 aren't `==`, and nor are those two `Fraction`s.
 4. **A range that's meant to wrap around finds nothing, with no warning.** From 9/10 to 1/10, for "within a tenth of a whole number", gives none. With slope 7/24 and offset 1/2, from 0 to 100, both halves of that range have matches. It takes two searches.
 5. **A program that says `must not panic` can't be released if it calls `sum`,** though `sum` is proved never to panic. README.md gives the way around it.
+
+## 2027-01-08, at 6e8a660
+No bug found. This review looked where the one above didn't, and that one's five points still stand.
+
+### What was tried
+All of it was run from separate projects that import the package. Answers were compared with a new model in Python.
+- **Other builds.** 60,000 random and edge cases, 34,000 of them on runs of more than 40 terms, went through all sixteen calls. They agreed in the development, debug, plain, `--min` and release builds, in JavaScript and Wasm under node, and in a Python library called from four threads. Releases for C and for 64-bit ARM were made, but not run.
+- **Constants.** 300 of those cases agreed when written as literals, and as `const`s that are worked out at build time.
+- **Every small line.** Slopes from -13 to 13 over 1 to 12, with offsets over 1 to 6 on both sides of zero, under each rule and from four starts, make 544,320 cases. All agreed with a plain loop.
+- **A `Wide`'s own arithmetic.** 100,000 cases of `add`, `mul`, `floor_div`, `product` and `of` had carries between words, and answers next to both ends. Those that fit were exact in all the builds that were run. The other 14,100 overflow or have a bad divisor, and each panicked in JavaScript, Wasm and Python.
+- **The slowest input.** Eleven of the calls were timed on 64,000 cases, with Fibonacci and Pell slopes on the longest run among them. The slowest took 135 µs, for a budget under `:half_even`. No search for a remainder or a difference took more than 3 µs.
+- **The last ticket's "same answers and speed".** bench/batch.stet gives the same checksum, in the same count of instructions, at 0d6c077 and now.
+- **Importers.** Each of the sixteen calls releases by itself under `must only panic explicitly`. For both rounded sums and a budget, so do `claim never panics`, `claim never allocates` and `must terminate`. `stet prove deps` passes without proofs/found/. A `RoundedLine` reads from JSON, where a denominator of 0, -24 or 2^63 is refused. A bill that's split among 1,000 tasks adds up to the whole.
+
+### For the owner to decide
+Neither gives a wrong answer or stops a release, so neither is a bug. README.md mentions neither.
+1. **Adding a package that's built on this one reports errors in this one.** Make a package whose only function returns `"{Line { slope: Fraction(7, 24) }.sum(0, n)}"`, and `stet add` it to an empty program. That prints nine `unproved` errors in floorsum's files, each with "Its author needs to fix it", and exits with 3, which would stop a setup script. It's a false alarm: the package is installed, both it and the program release, and the sum is right. Adding floorsum directly passes. So does the same setup on a scratch copy without floorsum.stet's `must only panic explicitly`, so the fault may be `stet add`'s.
+2. **A caller can't ask which of two `Wide`s is larger, or subtract them, in one call.** `sum < budget` doesn't build, and `is_at_least` isn't public. Comparing takes `to_big()`, which allocates, and the ticket's overshoot takes `sum.add(budget.mul(-1))`.
