@@ -15,6 +15,7 @@ There are none.
 9. A refund cancels its bill: under toward zero, away from zero, half away and half even, negating both slope and offset negates every term, sum and difference exactly.
 10. Under "down", the answers are those of the calls that take no rule, and the difference is the remainder.
 11. Where a budget runs out agrees with the bill: the run's sum, up to and including that x, is at least the budget.
+12. Adding the package prints no error and exits with 0, by itself or inside another package, whichever calls that uses.
 
 ## Other rules
 - A range of remainders or differences whose `low` is above its `high` has no match. Limits may be any fractions. They're compared as they are, and don't wrap around.

@@ -20,6 +20,16 @@ fn main() {
 
 demo/main.stet is a longer example. Build it with `stet build demo/main.stet -o tmp/demo`, and run `tmp/demo`.
 
+## Installing
+`stet add` prints no error and exits with 0, whether you add this package or one that's built on it. The first install on a machine runs the prover, and later ones reuse its results. These times are for four cores.
+
+| What you add | Its remark on guards and panics | The first install |
+|-|-|-|
+| This package | `local/floorsum` has 2 calls of `panic` and 12 unproved guards that could panic. Its claims may rule those out. | About a minute |
+| A package that's built on it | The same under that package's name, with about 100 guards, and any of its own | About half a minute |
+
+A *guard* is a test at run time, as for an overflow. The installer counts those that it hasn't ruled out, and it does less proving for a package that comes inside another. The claims do rule them out for the sixteen calls below, none of which can panic. The calls of `panic` are for your own arithmetic on `Wide`s, when an answer doesn't fit in 256 bits. `stet prove deps` proves the claims again on your machine.
+
 ## The calls
 Each is a method of a `Line`. A *run* is the integers x in `from..to`, so it leaves out `to`, and is empty unless `from < to`.
 
@@ -172,7 +182,7 @@ proved.stet states the main rules a second time in other words, so that a slip i
 - The bounds on work count the steps of the loops that the calls have today. A loop that's added later has to end, but isn't counted until `takes_few_steps` or `takes_few_sums` names it.
 - That no call allocates is checked in this package's own build. It isn't checked again in a program that imports it, or for JavaScript.
 - The proofs take the claims of Stet's own libraries as given, such as those of `div_wide`, `gcd` and `big`.
-- `stet add` lists some unproved guards and two calls of `panic`. The sixteen calls are proved never to set them off. Even so, a module of yours that says `must not panic` is refused if it reaches them. Write `must only panic explicitly` there, and `claim never panics` on your function. The first proof of that claim takes a minute or two.
+- The sixteen calls are proved never to set off the guards and the calls of `panic` that `stet add` counts. Even so, a module of yours that says `must not panic` is refused if it reaches them. Write `must only panic explicitly` there, and `claim never panics` on your function. The first proof of that claim takes a minute or two.
 
 ## What's checked at run time
 Each of these panics, and is tested to.
@@ -183,4 +193,6 @@ Each of these panics, and is tested to.
 - That the built code does what's proved of its source. Short runs are compared with plain loops in big integers, and so is one of two billion terms in machine integers. Runs of up to 2^64 - 1 terms are checked by a separate, textbook algorithm, and test/headroom.stet tries those that come closest to overflowing. test/rules.stet compares each rule with a loop over a hundred million terms, and tries it on the longest run. tests/budgets.tests compares where a budget runs out with a plain loop, and on long runs with the textbook algorithm.
 - That no other loop visits the terms. tests/work.tests holds each call to a budget that grows with its inputs' digits, at every size of denominator and of run.
 - That a program which imports the package can prove its own claims from these. slow/importer.sh tries that for each call, and each law in laws.stet. The gate doesn't run it, so run it after changing a proof.
+- That the package installs cleanly, by itself and inside another. slow/installing.sh tries that, and the gate doesn't run it either.
+- That new arithmetic which could overflow is refused by `stet prove`. checked.stet asks for that, and test/overflow.sh tries it in each file.
 - The times above are only measured, by hand.

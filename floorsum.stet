@@ -5,13 +5,10 @@
 // and is empty unless `from < to`. Its *running total* at x is the sum of its terms up to and
 // including the one at x.
 //
-// rounded.stet has the calls for other rules than rounding down.
+// rounded.stet has the calls for other rules than rounding down. checked.stet requires a proof that
+// no arithmetic here, or in what this imports, can overflow.
 
 pub module
-
-// This covers a call that's added later too. But it allows a `panic`, and an i128 plus an Int that
-// overflows, so each call also needs its own `claim never panics`.
-must only panic explicitly
 
 part laws, rounded, proofs/laws, proofs/rounded, proofs/ticks
 

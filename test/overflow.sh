@@ -8,7 +8,6 @@ trap 'rm -rf "$scratch"' EXIT
 
 cp -R ./*.stet proofs "$scratch"
 cd "$scratch"
-rm proved.stet  # Importers never run this file.
 
 places=
 plant() {
@@ -17,7 +16,7 @@ plant() {
 }
 
 for file in *.stet proofs/*.stet; do
-  [ "$file" = package.stet ] && continue
+  case $file in checked.stet | package.stet | proved.stet) continue ;; esac
   plant "$file" "pub fn triple_$(echo "$file" | tr ./ __)(n: Int) -> Int { n * 3 }"
 done
 
