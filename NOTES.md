@@ -16,6 +16,7 @@ There are none.
 10. Under "down", the answers are those of the calls that take no rule, and the difference is the remainder.
 11. Where a budget runs out agrees with the bill: the run's sum, up to and including that x, is at least the budget.
 12. Adding the package prints no error and exits with 0, by itself or inside another package, whichever calls that uses.
+13. Comparing and subtracting `Wide`s give what whole numbers of any size would, never wrap around, and don't allocate. A comparison never panics, and a subtraction panics only if its answer doesn't fit in 256 bits.
 
 ## Other rules
 - A range of remainders or differences whose `low` is above its `high` has no match. Limits may be any fractions. They're compared as they are, and don't wrap around.
