@@ -211,6 +211,17 @@ pub proof fn budget_agrees_with_rounded_bill(
   claim if is_used_up { first is some(at) and from <= at <= x }
 }
 
+// Any two Wides compare as the whole numbers that they stand for, however far apart those are.
+pub fn comparisons(a: Wide, b: Wide) -> (Bool, Bool, Bool, Bool, Bool) {
+  spec x = a.value()
+  spec y = b.value()
+  claim result == (x < y, x <= y, x == y, x >= y, x > y)
+  claim never panics
+  claim never allocates
+
+  (a < b, a <= b, a == b, a >= b, a > b)
+}
+
 // A caller's own sum of Wides is never refused if it fits. The claim on `add` only covers the calls
 // that return.
 pub fn sum_that_fits(a: Wide, b: Wide) -> Wide {

@@ -243,7 +243,7 @@ pub fn Raised.find_total(self, from: Int, to: Int, budget: Wide) -> Int? {
   claim never panics
 
   if from >= to { return none }
-  if Wide.of(@divide_at(from).0).is_at_least(budget) { return from }
+  if Wide.of(@divide_at(from).0) >= budget { return from }
 
   // No term in this part is negative, and none outside it is positive. So a total that starts short
   // of the budget can only reach it here, where it never falls.
@@ -293,7 +293,7 @@ fn Raised.bisect_total(self, from: Int, start: Int, end: Int, budget: Wide) -> I
 
     total = before_low.add(@sum(low, middle + 1))
     spec spent += pieces(low, middle + 1, 1 << 60)
-    if total.is_at_least(budget) {
+    if total >= budget {
       high = middle
     } else {
       proof short_until_here(self, from, low, middle, budget.value())

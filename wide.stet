@@ -5,10 +5,11 @@ part proofs/printing
 
 import big
 
-// The number is in two's complement, so only the top word has a sign.
+// The number is in two's complement, so only the top word has a sign. `<` compares the words in the
+// order that they're listed, which is why the highest comes first.
 pub type Wide { top: Int, upper: u64, lower: u64, bottom: u64 }
 
-pub Wide is Equal
+pub Wide is Ordered
 
 // A number is printed 19 digits at a time, which is as many as fit a word.
 const group_digits = 19
@@ -159,14 +160,6 @@ inline fn multiply_add(factor: Int, word: u64, carry: Int) -> i128 {
   claim never panics
 
   i128(factor) * word + carry
-}
-
-// This doesn't subtract, since the gap between two Wides may not fit one.
-internal fn Wide.is_at_least(self, other: Wide) -> Bool {
-  claim result == (@value() >= other.value())
-  claim never panics
-
-  (@top, @upper, @lower, @bottom) >= (other.top, other.upper, other.lower, other.bottom)
 }
 
 // Returns none if the number doesn't fit.

@@ -70,7 +70,9 @@ test "comparing agrees with big integers, whichever words differ" {
 
   for a in numbers {
     for b in numbers {
-      expect a.is_at_least(b) == (a.to_big().compare(b.to_big()) >= 0)
+      order = a.to_big().compare(b.to_big())
+      expect (a < b, a <= b, a == b) == (order < 0, order <= 0, order == 0)
+      expect (a > b, a >= b) == (order > 0, order >= 0)
     }
   }
 }
