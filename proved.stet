@@ -231,6 +231,14 @@ pub fn sum_that_fits(a: Wide, b: Wide) -> Wide {
   a.add(b)
 }
 
+// Nor is a difference.
+pub fn difference_that_fits(a: Wide, b: Wide) -> Wide {
+  proved require fits_256_bits(a.value() - b.value())
+  claim never panics
+
+  a.sub(b)
+}
+
 // Nor is a product.
 pub fn product_that_fits(n: Wide, factor: Int) -> Wide {
   proved require fits_256_bits(n.value() * factor)

@@ -127,6 +127,25 @@ pub inline fn Wide.add(self, other: Wide) -> Wide {
   }
 }
 
+// Panics if the difference doesn't fit in 256 bits. This doesn't negate and add, since -2^255 can't
+// be negated.
+pub inline fn Wide.sub(self, other: Wide) -> Wide {
+  claim result.value() == @value() - other.value()
+  claim never allocates
+
+  bottom = i128(@bottom) - other.bottom
+  lower = i128(@lower) - other.lower + (bottom >> 64)
+  upper = i128(@upper) - other.upper + (lower >> 64)
+  top = i128(@top) - other.top + (upper >> 64)
+  prove top == (@value() - other.value()).floor_div(1 << 192)
+  Wide {
+    top: Int.of(top) else panic("the difference doesn't fit a Wide"),
+    upper: low_word(upper),
+    lower: low_word(lower),
+    bottom: low_word(bottom),
+  }
+}
+
 // Divides, and rounds down.
 pub inline fn Wide.floor_div(self, divisor: Int) -> Wide {
   require divisor > 0

@@ -1,4 +1,6 @@
 import big { Integer }
+import sim
+import tasks
 
 // These are the numbers at which a carry or a sign crosses from one word to the next.
 const edges: List<i128> = [
@@ -57,7 +59,8 @@ test "dividing and multiplying by an Int agree with big integers" {
   }
 }
 
-test "comparing agrees with big integers, whichever words differ" {
+// Every word of these is at or next to one of its ends, or 0.
+fn edge_wides() -> List<Wide> {
   words = [0, 1, u64.max_value()]
   var numbers = List<Wide>()
   for top in [Int.min_value(), -1, 0, Int.max_value()] {
@@ -68,6 +71,11 @@ test "comparing agrees with big integers, whichever words differ" {
     }
   }
 
+  numbers
+}
+
+test "comparing agrees with big integers, whichever words differ" {
+  numbers = edge_wides()
   for a in numbers {
     for b in numbers {
       order = a.to_big().compare(b.to_big())
@@ -75,6 +83,29 @@ test "comparing agrees with big integers, whichever words differ" {
       expect (a > b, a >= b) == (order > 0, order >= 0)
     }
   }
+}
+
+// The answer has to be exact if it fits, and a panic if it doesn't.
+fn check_difference(a: Wide, b: Wide) {
+  exact = a.to_big().sub(b.to_big())
+  limit = Integer.from_int(1).shl(255)
+  if exact.compare(limit.mul_int(-1)) >= 0 and exact.compare(limit) < 0 {
+    expect a.sub(b).to_big() == exact
+  } else {
+    expect tasks.isolated(() => a.sub(b)) fails tasks.StopReport { .. }
+  }
+}
+
+test "subtracting agrees with big integers" (a: Wide, b: Wide) {
+  sim.allow_panics(1)
+  check_difference(a, b)
+}
+
+test "subtracting agrees with big integers, whichever words borrow" {
+  numbers = edge_wides()
+  a = numbers[each(0..numbers.size)]
+  sim.allow_panics(numbers.size)
+  for b in numbers { check_difference(a, b) }
 }
 
 expect "{Wide.of(0)} {Wide.of(-42)}" == "0 -42"
