@@ -139,6 +139,32 @@ fn rounded_runs_out(rounded: RoundedLine, from: Int, to: Int, cents: Int) -> Int
   rounded.first_total_at_least(from, to, Wide.of(cents))
 }
 
+fn is_within_budget(rounded: RoundedLine, from: Int, to: Int, budget: Wide) -> Bool {
+  claim result == (rounded.exact_sum(from, to) <= budget.value())
+  claim never panics
+  claim never allocates
+
+  rounded.sum(from, to) <= budget
+}
+
+fn overshoot(rounded: RoundedLine, from: Int, to: Int, budget: Wide) -> Wide? {
+  claim if result is some(over) { over.value() >= 0 }
+
+  x = try rounded.first_total_at_least(from, to, budget)
+
+  // This file's `must` line refuses a plain `x + 1`, though the package claims that x < to.
+  end = x.checked_add(1) else panic("x is less than `to`")
+  rounded.sum(from, end).sub(budget)
+}
+
+fn gap(a: i128, b: i128) -> Wide {
+  claim result.value() == a - b
+  claim never panics
+  claim never allocates
+
+  Wide.of(a).sub(Wide.of(b))
+}
+
 fn conversions(total: Wide) -> Text {
   claim never panics
 
@@ -163,6 +189,9 @@ fn main() {
   _ = down(line, 0, 9)
   _ = runs_out(line, 0, 9, Wide.of(3))
   _ = rounded_runs_out(rounded, 0, 9, 3)
+  _ = is_within_budget(rounded, 0, 9, Wide.of(3))
+  _ = overshoot(rounded, 0, 9, Wide.of(3))
+  _ = gap(3, 9)
 }
 END
 

@@ -56,7 +56,8 @@ answers='1458333333 8/24 3645833330208333334 12152777768142361114027777777
 1008 1001 2618614684
 1458333333 8/24 3645833332604166667 12152777774131944445694444442
 -8/24 1020 2618614683
--42 -42 -42'
+-42 -42 -42
+-1000000000000000042 true'
 
 try_billing every_call "$answers" <<'END'
 pub module
@@ -84,6 +85,7 @@ pub fn bill(n: Int) -> Text {
     {rounded.term(n)} {rounded.difference(n)} {rounded.sum(0, n)} {rounded.weighted_sum(0, n)}
     {rounded.total_difference(0, n)} {half} {rounded_end}
     {wide.to_int() else 0} {wide.to_i128() else 0} {wide.to_big().decimal()}
+    {wide.sub(budget)} {wide < budget}
     """
 }
 END
