@@ -25,7 +25,7 @@ demo/main.stet is a longer example. Build it with `stet build demo/main.stet -o 
 
 | What you add | Its remark on guards and panics | The first install |
 |-|-|-|
-| This package | `local/floorsum` has 2 calls of `panic` and 12 unproved guards that could panic. Its claims may rule those out. | About a minute |
+| This package | `local/floorsum` has 3 calls of `panic` and 12 unproved guards that could panic. Its claims may rule those out. | About a minute |
 | A package that's built on it | The same under that package's name, with about 100 guards, and any of its own | About half a minute |
 
 A *guard* is a test at run time, as for an overflow. The installer counts those that it hasn't ruled out, and it does less proving for a package that comes inside another. The claims do rule them out for the sixteen calls below, none of which can panic. The calls of `panic` are for your own arithmetic on `Wide`s, when an answer doesn't fit in 256 bits. `stet prove deps` proves the claims again on your machine.
@@ -46,7 +46,7 @@ Each is a method of a `Line`. A *run* is the integers x in `from..to`, so it lea
 | `first_total_at_least(from, to, budget)` | The first x with `sum(from, x + 1) >= budget`, or none if there isn't one |
 
 - **Inputs** may be any Ints, except that a denominator has to be positive. Any other panics, so check one that comes from outside with `Denominator.of(n)`.
-- **Sums and counts** are `Wide`s, which have 256 bits and hold any answer. Print one, or convert it with `to_big()`, `to_i128()` or `to_int()`. The last two return none if it doesn't fit.
+- **Sums and counts** are `Wide`s, which have 256 bits and hold any answer. Print one, or convert it with `to_big()`, `to_i128()` or `to_int()`. The last two return none if it doesn't fit. Compare two with `<`, `<=`, `==`, `>=` or `>`, and subtract with `a.sub(b)`.
 - **For `(a x + b) mod m`,** use the slope `Fraction(a, m)` and the offset `Fraction(b, m)`, and give the limits over `m` too. A remainder's `numerator` is then the usual remainder, since its denominator is always the least common multiple of the line's two.
 
 ## Rounding by another rule
@@ -101,10 +101,16 @@ import local/floorsum { Fraction, Line, Wide }
 
 fn main() {
   prepaid = 1_000_000_000_000_000_000  // This is an Int.
+  budget = Wide.of(prepaid)
   bill = Line { slope: Fraction(7, 24) }.rounded(:half_even)
-  if bill.first_total_at_least(1000, 5_000_000_000, Wide.of(prepaid)) is some(x) {
-    Console.print("{x} brings the bill to {bill.sum(1000, x + 1)}")
+  Console.print("Within budget: {bill.sum(1000, 5_000_000_000) <= budget}")  // false
+
+  if bill.first_total_at_least(1000, 5_000_000_000, budget) is some(x) {
+    (before, after) = (bill.sum(1000, x), bill.sum(1000, x + 1))
+    Console.print("{x} brings the bill to {after}")
     // 2618614683 brings the bill to 1000000000510117568
+    Console.print("That's {after.sub(budget)} over, and {budget.sub(before)} was left before it")
+    // That's 510117568 over, and 253645048 was left before it
   }
 }
 ```
@@ -112,6 +118,7 @@ fn main() {
 - The running total at x includes the term at x, and a total that equals the budget has reached it. An empty run gives none.
 - Terms and budgets may be negative. The answer is the first x to reach the budget, even if later terms take the total below it again.
 - If the run has no end in sight, pass `Int.max_value()` for `to`.
+- Any two `Wide`s can be compared, however far apart they are. `sub` panics only if its answer doesn't fit in 256 bits.
 
 The answer is proved right for every line, run, rule and budget, and takes a few microseconds for billions of terms. The next two sections have the details.
 
@@ -160,7 +167,8 @@ Euclid's algorithm works by swapping the axes. If the slope's denominator has d 
 `first_total_at_least` takes at most one sum for each binary digit of the run's length, and one more. Finding a common denominator takes at most 2d steps.
 
 ### Wides and printing
-- A `Wide`'s `add` and `mul` are exact, and panic only if the answer doesn't fit in 256 bits.
+- `Wide`s compare by value, with `<`, `<=`, `==`, `>=` and `>`. That never panics or allocates.
+- A `Wide`'s `add`, `sub` and `mul` are exact, and panic only if the answer doesn't fit in 256 bits. `sub` never allocates.
 - Its `floor_div` rounds the exact quotient down, and panics only if the divisor isn't positive.
 - `to_int`, `to_i128` and `to_big` keep the value and never panic. The first two are none only if it doesn't fit.
 - A `Wide` prints as its decimal digits. A remainder, a difference or a total difference prints as its two numbers.
@@ -187,7 +195,7 @@ proved.stet states the main rules a second time in other words, so that a slip i
 ## What's checked at run time
 Each of these panics, and is tested to.
 - A denominator that isn't positive, or such a divisor for a `Wide`.
-- A sum or a product of `Wide`s that you work out yourself, if it doesn't fit in 256 bits.
+- A sum, a difference or a product of `Wide`s that you work out yourself, if it doesn't fit in 256 bits.
 
 ## What's only tested
 - That the built code does what's proved of its source. Short runs are compared with plain loops in big integers, and so is one of two billion terms in machine integers. Runs of up to 2^64 - 1 terms are checked by a separate, textbook algorithm, and test/headroom.stet tries those that come closest to overflowing. test/rules.stet compares each rule with a loop over a hundred million terms, and tries it on the longest run. tests/budgets.tests compares where a budget runs out with a plain loop, and on long runs with the textbook algorithm.
