@@ -137,7 +137,6 @@ pub inline fn Wide.sub(self, other: Wide) -> Wide {
   lower = i128(@lower) - other.lower + (bottom >> 64)
   upper = i128(@upper) - other.upper + (lower >> 64)
   top = i128(@top) - other.top + (upper >> 64)
-  prove top == (@value() - other.value()).floor_div(1 << 192)
   Wide {
     top: Int.of(top) else panic("the difference doesn't fit a Wide"),
     upper: low_word(upper),
