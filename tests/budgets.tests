@@ -1,6 +1,6 @@
 import floorsum { Fraction, Line, Rule, Wide }
 import random
-import ./cases { Case, bill, highest, lowest }
+import ./cases { Case, bill, highest, lowest, refund }
 import ./plain
 import ./textbook
 
@@ -55,6 +55,16 @@ test "a budget runs out among five billion bills" {
     expect first(Case { ..bill, from: 1000 }, rule, Wide.of(10.pow(18))) == x
     expect bill.line.rounded(rule).sum(1000, x + 1) == Wide.of(total)
   }
+}
+
+test "a run with no end in sight can end at the highest Int" {
+  to = each(bill.to, highest)
+  expect first(Case { ..bill, from: 1000, to }, :half_even, Wide.of(10.pow(18))) == 2_618_614_683
+}
+
+test "a negative budget doesn't find where a refund is used up" {
+  expect first(Case { ..bill, to: 100 }, :half_even, Wide.of(10)) == 8
+  expect first(Case { ..refund, to: 100 }, :half_even, Wide.of(-10)) == 0
 }
 
 test "a sum can be passed back as a budget" {

@@ -203,6 +203,13 @@ pub const drawdown = Case {
   line: Line { slope: Fraction(-7, 24), offset: Fraction(1_000_000_000) },
 }
 
+// The line's two denominators differ, and share a factor.
+pub const mixed_denominators = Case {
+  line: Line { slope: Fraction(5, 6), offset: Fraction(1, 4) },
+  from: 0,
+  to: 6,
+}
+
 pub const all_halves = Case {
   line: Line { slope: Fraction(2), offset: Fraction(1, 2) },
   from: lowest,

@@ -23,6 +23,10 @@ test "a match may come only after the line has crossed zero" {
   expect first(drawdown, :toward_zero, Fraction(-1), Fraction(-9, 10)) == 3_428_571_442
 }
 
+test "a difference's limit may be finer than the slope's denominator" {
+  expect first(cases.mixed_denominators, :up, Fraction(-1, 12), Fraction(5)) == 2
+}
+
 test "an empty run has no match, and nor do limits that are out of order" {
   rule = each(Rule.all)
   expect first(Case { ..crossing, from: 9, to: -2 }, rule, Fraction(-1), Fraction(1)) is none

@@ -18,6 +18,24 @@ test "a range that the remainders step over is never met" {
     is none
 }
 
+test "a range doesn't wrap around, so finding a remainder near a whole number takes two searches" {
+  line = Line { slope: Fraction(7, 24), offset: Fraction(1, 2) }
+  expect line.first_remainder_between(0, 100, Fraction(9, 10), Fraction(1, 10)) is none
+  expect line.first_remainder_between(0, 100, Fraction(9, 10), Fraction(1)) == 5
+  expect line.first_remainder_between(0, 100, Fraction(0), Fraction(1, 10)) == 2
+}
+
+test "a line over one denominator searches (7x + 3) mod 10" {
+  line = Line { slope: Fraction(7, 10), offset: Fraction(3, 10) }
+  expect line.first_remainder_between(0, 100, Fraction(4, 10), Fraction(4, 10)) == 3
+  expect "{line.remainder(3)}" == "4/10"
+}
+
+test "a remainder's limit may be finer than the slope's denominator" {
+  Case { line, from, to } = cases.mixed_denominators
+  expect line.first_remainder_between(from, to, Fraction(-5), Fraction(1, 12)) == 1
+}
+
 test "a match can be almost 2^63 terms away" {
   line = Line { slope: Fraction(-1, cases.highest) }
   tick = Fraction(1, cases.highest)
