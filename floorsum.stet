@@ -10,7 +10,7 @@
 
 pub module
 
-part laws, rounded, proofs/laws, proofs/rounded, proofs/ticks
+part laws, rounded, ticks, proofs/laws, proofs/rounded, proofs/ticks
 
 import ./division { bits, divide, floor_divide_wide, gcd, quotient_is_unique }
 import ./moments { product_within }
@@ -40,8 +40,13 @@ pub Remainder is Shown {
   fn text(self) -> Text {
     claim result == signed_decimal(@numerator) + "/" + signed_decimal(@denominator)
 
-    "{@numerator}/{@denominator}"
+    fraction_text(@numerator, @denominator)
   }
+}
+
+// A remainder, a difference and a total difference all print this way.
+inline fn fraction_text<Numerator: Shown>(numerator: Numerator, denominator: i128) -> Text {
+  "{numerator}/{denominator}"
 }
 
 pub data Smallest { at: Int, remainder: Remainder }
@@ -129,40 +134,6 @@ pub fn Line.remainder(self, x: Int) -> Remainder {
 
   proof split_value(self, x)
   @remainder_of(@quotients().divide_at(x).1)
-}
-
-// Returns the remainder that has this many whole ticks.
-inline fn Line.remainder_of(self, ticks: Int) -> Remainder {
-  proved require 0 <= ticks < @slope.denominator
-  claim 0 <= result.numerator < result.denominator
-  claim result.denominator * @slope.denominator.gcd(@offset.denominator) == @exact_denominator()
-  claim result.numerator * @exact_denominator()
-    == (ticks * @offset.denominator + @excess()) * result.denominator
-
-  if @slope.denominator == @offset.denominator {
-    return Remainder { numerator: ticks, denominator: @slope.denominator }
-  }
-
-  (per_tick, part) = @tick_scale()
-  Remainder {
-    numerator: full_product(ticks, per_tick) + part,
-    denominator: full_product(@slope.denominator, per_tick),
-  }
-}
-
-// Returns the numerators of a tick and of the offset's part of one, over the least common multiple
-// of the line's two denominators.
-inline fn Line.tick_scale(self) -> (Int, Int) {
-  spec factor = @slope.denominator.gcd(@offset.denominator)
-  claim 0 <= result.1 < result.0
-  claim result.0 * factor == @offset.denominator and result.1 * factor == @excess()
-
-  // The common factor divides the excess too.
-  common = gcd(@slope.denominator, @offset.denominator)
-  (per_tick, _) = divide(@offset.denominator, common)
-  (part, _) = divide(@in_ticks(@offset).excess, common)
-  proof factor_divides_excess(self, common)
-  (per_tick, part)
 }
 
 // Adds up the terms of a run.
@@ -288,44 +259,4 @@ pub fn Line.first_total_at_least(self, from: Int, to: Int, budget: Wide) -> Int?
   }
 
   down.first_total_at_least(from, to, budget)
-}
-
-// A *tick* is 1 over the slope's denominator. The line moves by whole ticks from one x to the next,
-// so the part of a tick that's left over from the offset never changes a term. Working in ticks
-// keeps the divisor to 64 bits, where a common denominator would need 128.
-//
-// This is `whole` ticks, and then `excess / denominator` of one more.
-type Ticks { whole: i128, excess: Int, denominator: Denominator }
-
-inline fn Ticks.has_smaller_part(self, other: Ticks) -> Bool {
-  i128(@excess) * other.denominator - i128(other.excess) * @denominator < 0
-}
-
-inline fn Line.in_ticks(self, fraction: Fraction) -> Ticks {
-  claim result.denominator == fraction.denominator and 0 <= result.excess < fraction.denominator
-  claim result.whole * fraction.denominator + result.excess
-    == fraction.numerator * @slope.denominator
-
-  scaled = i128(fraction.numerator) * @slope.denominator
-  (whole, excess) = floor_divide_wide(scaled, fraction.denominator)
-  Ticks { whole, excess, denominator: fraction.denominator }
-}
-
-// Every remainder is from 0 to 1, so a limit beyond those acts like the nearer of them, unless it's
-// an upper limit below 0. Moving it there keeps its ticks to an Int.
-inline fn Line.limit_in_ticks(self, limit: Fraction) -> Ticks {
-  claim @has_limit(limit, result)
-
-  scaled = full_product(limit.numerator.clamp(0, limit.denominator), @slope.denominator)
-  (whole, excess) = u64(high_word(scaled)).div_wide(low_word(scaled), u64(limit.denominator))
-  Ticks { whole: Int(whole), excess: Int(excess), denominator: limit.denominator }
-}
-
-// Returns the line in whole ticks, which has the same terms unless it's lowered.
-inline fn Line.quotients(self, lower_by: Int = 0) -> Quotients {
-  proved require 0 <= lower_by <= 1
-  claim @has_quotients(result, lower_by)
-
-  proof shift_fits(self)  // Without this, every importer's release has a long search to make.
-  Quotients(@slope.numerator, @in_ticks(@offset).whole - lower_by, @slope.denominator)
 }

@@ -22,13 +22,14 @@ pub fn Line.rounded(self, rule: Rule) -> RoundedLine {
 }
 
 // An exact value less its rounded term, so it's between -1 and 1. It has a Remainder's denominator.
+// It isn't an alias of Remainder, since an importer may give each its own version of a trait.
 pub data Difference { numerator: i128, denominator: i128 }
 
 pub Difference is Shown {
   fn text(self) -> Text {
     claim result == signed_decimal(@numerator) + "/" + signed_decimal(@denominator)
 
-    "{@numerator}/{@denominator}"
+    fraction_text(@numerator, @denominator)
   }
 }
 
@@ -39,7 +40,7 @@ pub TotalDifference is Shown {
   fn text(self) -> Text {
     claim result == signed_decimal(@numerator.value()) + "/" + signed_decimal(@denominator)
 
-    "{@numerator}/{@denominator}"
+    fraction_text(@numerator, @denominator)
   }
 }
 
@@ -137,12 +138,8 @@ pub fn RoundedLine.difference(self, x: Int) -> Difference {
 
   raised = @raised()
   proof round_in_ticks(self, raised, x)
-  (_, ticks) = raised.divide_at(x)
-  (per_tick, part) = @line.tick_scale()
-  Difference {
-    numerator: full_product(ticks, per_tick) + part,
-    denominator: full_product(@line.slope.denominator, per_tick),
-  }
+  (numerator, denominator) = @line.fraction_of(raised.divide_at(x).1)
+  Difference { numerator, denominator }
 }
 
 // Adds up the terms of a run.

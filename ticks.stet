@@ -1,0 +1,89 @@
+// Takes a line and its limits into ticks, and a remainder or a difference back out of them.
+//
+// A *tick* is 1 over the slope's denominator. The line moves by whole ticks from one x to the next,
+// so the part of a tick that's left over from the offset never changes a term. Working in ticks
+// keeps the divisor to 64 bits, where a common denominator would need 128.
+//
+// Every remainder and every difference is some whole ticks, and then that same part of one. Only a
+// difference's whole ticks may be negative.
+
+part of floorsum
+
+// This is `whole` ticks, and then `excess / denominator` of one more.
+type Ticks { whole: i128, excess: Int, denominator: Denominator }
+
+inline fn Ticks.has_smaller_part(self, other: Ticks) -> Bool {
+  i128(@excess) * other.denominator - i128(other.excess) * @denominator < 0
+}
+
+inline fn Line.in_ticks(self, fraction: Fraction) -> Ticks {
+  claim result.denominator == fraction.denominator and 0 <= result.excess < fraction.denominator
+  claim result.whole * fraction.denominator + result.excess
+    == fraction.numerator * @slope.denominator
+
+  scaled = i128(fraction.numerator) * @slope.denominator
+  (whole, excess) = floor_divide_wide(scaled, fraction.denominator)
+  Ticks { whole, excess, denominator: fraction.denominator }
+}
+
+// Every remainder is from 0 to 1, so a limit beyond those acts like the nearer of them, unless it's
+// an upper limit below 0. Moving it there keeps its ticks to an Int.
+inline fn Line.limit_in_ticks(self, limit: Fraction) -> Ticks {
+  claim @has_limit(limit, result)
+
+  scaled = full_product(limit.numerator.clamp(0, limit.denominator), @slope.denominator)
+  (whole, excess) = u64(high_word(scaled)).div_wide(low_word(scaled), u64(limit.denominator))
+  Ticks { whole: Int(whole), excess: Int(excess), denominator: limit.denominator }
+}
+
+// Returns the line in whole ticks, which has the same terms unless it's lowered.
+inline fn Line.quotients(self, lower_by: Int = 0) -> Quotients {
+  proved require 0 <= lower_by <= 1
+  claim @has_quotients(result, lower_by)
+
+  proof shift_fits(self)  // Without this, every importer's release has a long search to make.
+  Quotients(@slope.numerator, @in_ticks(@offset).whole - lower_by, @slope.denominator)
+}
+
+// Returns the numerator and the denominator of the remainder or the difference that has this many
+// whole ticks.
+inline fn Line.fraction_of(self, ticks: Int) -> (i128, i128) {
+  proved require -@slope.denominator <= ticks < @slope.denominator
+  claim @is_fraction(ticks * @offset.denominator + @excess(), result.0, result.1)
+  claim result.0 < result.1 and (result.0 >= 0) == (ticks >= 0)
+
+  (per_tick, part) = @tick_scale()
+  (full_product(ticks, per_tick) + part, full_product(@slope.denominator, per_tick))
+}
+
+// This is `fraction_of`, with a shortcut for `(a x + b) mod m`. A difference doesn't share it,
+// since testing for it slows a bill that has no offset.
+inline fn Line.remainder_of(self, ticks: Int) -> Remainder {
+  proved require 0 <= ticks < @slope.denominator
+  claim 0 <= result.numerator < result.denominator
+  claim result.denominator * @slope.denominator.gcd(@offset.denominator) == @exact_denominator()
+  claim result.numerator * @exact_denominator()
+    == (ticks * @offset.denominator + @excess()) * result.denominator
+
+  if @slope.denominator == @offset.denominator {
+    return Remainder { numerator: ticks, denominator: @slope.denominator }
+  }
+
+  (numerator, denominator) = @fraction_of(ticks)
+  Remainder { numerator, denominator }
+}
+
+// Returns the numerators of a tick and of the offset's part of one, over the least common multiple
+// of the line's two denominators.
+inline fn Line.tick_scale(self) -> (Int, Int) {
+  spec factor = @slope.denominator.gcd(@offset.denominator)
+  claim 0 <= result.1 < result.0
+  claim result.0 * factor == @offset.denominator and result.1 * factor == @excess()
+
+  // The common factor divides the excess too.
+  common = gcd(@slope.denominator, @offset.denominator)
+  (per_tick, _) = divide(@offset.denominator, common)
+  (part, _) = divide(@in_ticks(@offset).excess, common)
+  proof factor_divides_excess(self, common)
+  (per_tick, part)
+}
