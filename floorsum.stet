@@ -227,15 +227,14 @@ pub fn Line.first_remainder_between(
 
   if high.numerator < 0 { return none }
 
-  // Each remainder is some whole ticks, and the same part of a tick that the offset has. So a limit
-  // moves in by a tick if that part would take a remainder past it.
-  (offset, lower, upper) = (@in_ticks(@offset), @limit_in_ticks(low), @limit_in_ticks(high))
-  fewest = Int(lower.whole) + Int(offset.has_smaller_part(lower))
-  most = min(Int(upper.whole) - Int(upper.has_smaller_part(offset)), @slope.denominator - 1)
+  (offset, lower, upper) = (@in_ticks(@offset), @clamped_in_ticks(low), @clamped_in_ticks(high))
+  fewest = Int(lower.whole) + lower.rise_as_lower_limit(offset)
+  most = min(Int(upper.whole) - upper.drop_as_upper_limit(offset), @slope.denominator - 1)
   prove every x in from..to {
     @has_remainder_between(x, low, high) == (fewest <= @quotients().remainder(x) <= most)
   } by {
-    limits_in_ticks(self, x, low, high, lower, upper)
+    remainder_in_ticks(self, x, low, high)
+    match_in_ticks(self, @ticks_at(x), clamped(low), clamped(high), lower, upper)
   }
 
   if fewest > most { return none }

@@ -209,21 +209,20 @@ pub fn RoundedLine.first_difference_between(
   claim terminates
   claim never allocates
 
-  // As with a remainder, a limit moves in by a tick if the offset's part of one would take a
-  // difference past it.
   (offset, lower, upper) = (@line.in_ticks(@line.offset), @line.in_ticks(low), @line.in_ticks(high))
   proof {
     ticks_fit(@line, low, lower)
     ticks_fit(@line, high, upper)
   }
 
-  fewest = lower.whole + i128(Int(offset.has_smaller_part(lower)))
-  most = upper.whole - i128(Int(upper.has_smaller_part(offset)))
+  fewest = lower.whole + i128(lower.rise_as_lower_limit(offset))
+  most = upper.whole - i128(upper.drop_as_upper_limit(offset))
   raised = @raised()
   prove every x in from..to {
     @has_difference_between(x, low, high) == (fewest <= raised.left(x) <= most)
   } by {
-    range_in_ticks(self, raised, x, low, high, lower, upper, fewest, most)
+    difference_in_ticks(self, raised, x, low, high)
+    match_in_ticks(@line, raised.left(x), low, high, lower, upper)
   }
 
   raised.find_left(from, to, fewest, most)

@@ -16,20 +16,28 @@ inline fn Ticks.has_smaller_part(self, other: Ticks) -> Bool {
   i128(@excess) * other.denominator - i128(other.excess) * @denominator < 0
 }
 
+// Both searches for a range compare whole ticks alone. So a limit moves in by a tick if the
+// offset's part of one would take a remainder or a difference past it. These return 1 if so, and
+// otherwise 0. Each search adds that itself, since only a remainder's limits fit Ints.
+inline fn Ticks.rise_as_lower_limit(self, offset: Ticks) -> Int {
+  Int(offset.has_smaller_part(self))
+}
+
+inline fn Ticks.drop_as_upper_limit(self, offset: Ticks) -> Int { Int(@has_smaller_part(offset)) }
+
 inline fn Line.in_ticks(self, fraction: Fraction) -> Ticks {
-  claim result.denominator == fraction.denominator and 0 <= result.excess < fraction.denominator
-  claim result.whole * fraction.denominator + result.excess
-    == fraction.numerator * @slope.denominator
+  claim @has_ticks(fraction, result)
 
   scaled = i128(fraction.numerator) * @slope.denominator
   (whole, excess) = floor_divide_wide(scaled, fraction.denominator)
   Ticks { whole, excess, denominator: fraction.denominator }
 }
 
-// Every remainder is from 0 to 1, so a limit beyond those acts like the nearer of them, unless it's
-// an upper limit below 0. Moving it there keeps its ticks to an Int.
-inline fn Line.limit_in_ticks(self, limit: Fraction) -> Ticks {
-  claim @has_limit(limit, result)
+// This is `in_ticks` for a remainder's limit, which it first moves to between 0 and 1. That keeps
+// the ticks to an Int, which is faster. A difference may be negative, so its limits can't use this.
+inline fn Line.clamped_in_ticks(self, limit: Fraction) -> Ticks {
+  claim @has_ticks(clamped(limit), result)
+  claim 0 <= result.whole <= @slope.denominator
 
   scaled = full_product(limit.numerator.clamp(0, limit.denominator), @slope.denominator)
   (whole, excess) = u64(high_word(scaled)).div_wide(low_word(scaled), u64(limit.denominator))

@@ -86,63 +86,18 @@ proof fn total_difference_in_ticks(rounded: RoundedLine, raised: Raised, from: I
   }
 }
 
-// This is what `in_ticks` works out.
-spec fn Line.has_ticks(self, fraction: Fraction, ticks: Ticks) -> Bool {
-  ticks.denominator == fraction.denominator
-    and 0 <= ticks.excess < fraction.denominator
-    and ticks.whole * fraction.denominator + ticks.excess == fraction.numerator * @slope.denominator
-}
-
-proof fn ticks_fit(line: Line, fraction: Fraction, ticks: Ticks) {
-  require line.has_ticks(fraction, ticks)
-  claim -(1 << 126) < ticks.whole < 1 << 126
-
-  shift_fits(Line { ..line, offset: fraction })
-}
-
-proof fn range_in_ticks(
+proof fn difference_in_ticks(
   rounded: RoundedLine,
   raised: Raised,
   x: Int,
   low: Fraction,
   high: Fraction,
-  lower: Ticks,
-  upper: Ticks,
-  fewest: Int,
-  most: Int,
 ) {
+  require rounded.has_raised(raised)
+
   spec line = rounded.line
-  spec (excess, d) = (line.excess(), line.offset.denominator)
-
-  require rounded.has_raised(raised), line.has_ticks(low, lower), line.has_ticks(high, upper)
-  require fewest == lower.whole + Int(excess * low.denominator < lower.excess * d)
-  require most == upper.whole - Int(upper.excess * d < excess * high.denominator)
-
-  claim rounded.has_difference_between(x, low, high) == (fewest <= raised.left(x) <= most)
-
-  compare_difference(rounded, raised, x, low, lower)
-  compare_difference(rounded, raised, x, high, upper)
-}
-
-// A difference and a limit are compared by their whole ticks, and then by their parts of one.
-proof fn compare_difference(
-  rounded: RoundedLine,
-  raised: Raised,
-  x: Int,
-  limit: Fraction,
-  ticks: Ticks,
-) {
-  spec line = rounded.line
-
-  require rounded.has_raised(raised), line.has_ticks(limit, ticks)
-
-  spec gap =
-    rounded.exact_difference(x) * limit.denominator - limit.numerator * line.exact_denominator()
-  spec part_gap = line.excess() * limit.denominator - ticks.excess * line.offset.denominator
-  claim (gap >= 0) == (raised.left(x) >= ticks.whole + Int(part_gap < 0))
-  claim (gap <= 0) == (raised.left(x) <= ticks.whole - Int(part_gap > 0))
+  spec exact = raised.left(x) * line.offset.denominator + line.excess()
+  claim rounded.has_difference_between(x, low, high) == line.is_between(exact, low, high)
 
   round_in_ticks(rounded, raised, x)
-  both = line.offset.denominator * limit.denominator
-  prove gap == (raised.left(x) - ticks.whole) * both + part_gap
 }

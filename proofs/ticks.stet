@@ -63,53 +63,76 @@ proof fn smallest_in_ticks(line: Line, quotients: Quotients, from: Int, to: Int,
   }
 }
 
-// These are a limit's ticks, once it's moved to between 0 and 1.
-spec fn Line.has_limit(self, limit: Fraction, ticks: Ticks) -> Bool {
-  ticks.denominator == limit.denominator
-    and 0 <= ticks.whole <= @slope.denominator
-    and 0 <= ticks.excess < limit.denominator
-    and ticks.whole * limit.denominator + ticks.excess
-      == limit.numerator.clamp(0, limit.denominator) * @slope.denominator
+// This is what `in_ticks` works out.
+spec fn Line.has_ticks(self, fraction: Fraction, ticks: Ticks) -> Bool {
+  ticks.denominator == fraction.denominator
+    and 0 <= ticks.excess < fraction.denominator
+    and ticks.whole * fraction.denominator + ticks.excess == fraction.numerator * @slope.denominator
 }
 
-proof fn limits_in_ticks(
+proof fn ticks_fit(line: Line, fraction: Fraction, ticks: Ticks) {
+  require line.has_ticks(fraction, ticks)
+  claim -(1 << 126) < ticks.whole < 1 << 126
+
+  shift_fits(Line { ..line, offset: fraction })
+}
+
+// The value is `exact` over `exact_denominator()`.
+spec fn Line.is_between(self, exact: Int, low: Fraction, high: Fraction) -> Bool {
+  opaque
+  low.numerator * @exact_denominator() <= exact * low.denominator
+    and exact * high.denominator <= high.numerator * @exact_denominator()
+}
+
+// A remainder or a difference is between two limits just when its whole ticks are between
+// theirs, once those have moved in.
+proof fn match_in_ticks(
   line: Line,
-  x: Int,
+  whole: Int,
   low: Fraction,
   high: Fraction,
   lower: Ticks,
   upper: Ticks,
 ) {
-  require line.has_limit(low, lower), line.has_limit(high, upper), high.numerator >= 0
+  require line.has_ticks(low, lower), line.has_ticks(high, upper)
 
   spec (excess, d) = (line.excess(), line.offset.denominator)
   spec fewest = lower.whole + Int(excess * low.denominator < lower.excess * d)
   spec most = upper.whole - Int(upper.excess * d < excess * high.denominator)
-  claim line.has_remainder_between(x, low, high) == (fewest <= line.ticks_at(x) <= most)
+  claim line.is_between(whole * d + excess, low, high) == (fewest <= whole <= most)
 
-  compare_with_limit(line, x, low, lower)
-  compare_with_limit(line, x, high, upper)
+  compare_with_limit(line, whole, low, lower)
+  compare_with_limit(line, whole, high, upper)
 }
 
-// A remainder and a limit are compared by their whole ticks, and then by their parts of one.
-proof fn compare_with_limit(line: Line, x: Int, limit: Fraction, ticks: Ticks) {
-  require line.has_limit(limit, ticks)
+// A value and a limit are compared by their whole ticks, and then by their parts of one.
+proof fn compare_with_limit(line: Line, whole: Int, limit: Fraction, ticks: Ticks) {
+  require line.has_ticks(limit, ticks)
 
-  spec gap =
-    line.exact_remainder(x) * limit.denominator - limit.numerator * line.exact_denominator()
+  spec exact = whole * line.offset.denominator + line.excess()
+  spec gap = exact * limit.denominator - limit.numerator * line.exact_denominator()
   spec part_gap = line.excess() * limit.denominator - ticks.excess * line.offset.denominator
-  claim (gap >= 0) == (line.ticks_at(x) >= ticks.whole + Int(part_gap < 0))
-  claim limit.numerator < 0 or (gap <= 0) == (line.ticks_at(x) <= ticks.whole - Int(part_gap > 0))
+  claim (gap >= 0) == (whole >= ticks.whole + Int(part_gap < 0))
+  claim (gap <= 0) == (whole <= ticks.whole - Int(part_gap > 0))
+
+  both = line.offset.denominator * limit.denominator
+  prove gap == (whole - ticks.whole) * both + part_gap
+}
+
+spec fn clamped(limit: Fraction) -> Fraction {
+  Fraction { ..limit, numerator: limit.numerator.clamp(0, limit.denominator) }
+}
+
+// Every remainder is from 0 to 1, so a limit beyond those acts like the nearer of them, unless it's
+// an upper limit below 0.
+proof fn remainder_in_ticks(line: Line, x: Int, low: Fraction, high: Fraction) {
+  require high.numerator >= 0
+
+  spec exact = line.ticks_at(x) * line.offset.denominator + line.excess()
+  claim line.has_remainder_between(x, low, high)
+    == line.is_between(exact, clamped(low), clamped(high))
 
   split_value(line, x)
-  both = line.offset.denominator * limit.denominator
-  prove -both < part_gap < both
-  if limit.numerator < 0 { return }
-  if limit.numerator > limit.denominator {
-    prove gap < 0 and ticks.whole == line.slope.denominator and ticks.excess == 0 and part_gap >= 0
-  } else {
-    prove gap == (line.ticks_at(x) - ticks.whole) * both + part_gap
-  }
 }
 
 proof fn sum_in_ticks(line: Line, quotients: Quotients, from: Int, to: Int) {
