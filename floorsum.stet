@@ -254,7 +254,7 @@ pub fn Line.first_total_at_least(self, from: Int, to: Int, budget: Wide) -> Int?
 
   down = @rounded(:down)
   prove every x in from..to { down.exact_sum(from, x + 1) == @exact_sum(from, x + 1) } by {
-    exact_down_sum(down, from, x + 1)
+    exact_down_sums(down, from, x + 1)
   }
 
   down.first_total_at_least(from, to, budget)

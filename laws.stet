@@ -82,7 +82,7 @@ pub proof fn down_keeps_run(line: Line, from: Int, to: Int, low: Fraction, high:
   claim down.first_difference_between(from, to, low, high)
     == line.first_remainder_between(from, to, low, high)
 
-  down_sums_in_ticks(down, line.quotients(), from, to)
+  exact_down_sums(down, from, to)
   prove every x in from..to {
     down.has_difference_between(x, low, high) == line.has_remainder_between(x, low, high)
   } by {

@@ -55,24 +55,11 @@ proof fn exact_down_term(down: RoundedLine, x: Int) {
   claim down.exact_difference(x) == down.line.exact_remainder(x)
 }
 
-proof fn down_sums_in_ticks(down: RoundedLine, quotients: Quotients, from: Int, to: Int) {
-  require down.rule == :down, down.line.has_quotients(quotients, 0)
-  decreases to - from
-  claim down.exact_sum(from, to) == quotients.ramp().sum(from, to)
-  claim down.exact_weighted_sum(from, to) == quotients.ramp().weighted_sum(from, to)
-
-  if from < to {
-    down_sums_in_ticks(down, quotients, from, to - 1)
-    prove down.exact_term(to - 1) == quotients.ramp().term(to - 1) by {
-      split_value(down.line, to - 1)
-    }
-  }
-}
-
-proof fn exact_down_sum(down: RoundedLine, from: Int, to: Int) {
+proof fn exact_down_sums(down: RoundedLine, from: Int, to: Int) {
   require down.rule == :down
   decreases to - from
   claim down.exact_sum(from, to) == down.line.exact_sum(from, to)
+  claim down.exact_weighted_sum(from, to) == down.line.exact_weighted_sum(from, to)
 
-  if from < to { exact_down_sum(down, from, to - 1) }
+  if from < to { exact_down_sums(down, from, to - 1) }
 }
