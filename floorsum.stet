@@ -13,7 +13,7 @@ pub module
 part laws, rounded, ticks, proofs/laws, proofs/rounded, proofs/ticks
 
 import ./division { bits, divide, floor_divide_wide, gcd, quotient_is_unique }
-import ./moments { product_within }
+import ./proofs/bounds { product_within }
 import ./quotients { Quotients, pieces, ramp_term }
 import ./raised { Raised, search_pieces, takes_few_sums }
 import ./wide { full_product, high_word, low_word }
@@ -238,7 +238,7 @@ pub fn Line.first_remainder_between(
   }
 
   if fewest > most { return none }
-  @quotients().find_remainder(from, to, fewest, most)
+  @quotients().find_remainder_in_valid_range(from, to, fewest, most)
 }
 
 // Returns the first x in a run whose running total is at least the budget, or none if there's no

@@ -6,7 +6,7 @@
 part proofs/halved
 
 import ./division { quotient_is_unique }
-import ./moments { is_within }
+import ./proofs/bounds { is_within }
 import ./proofs/ramps { Ramp }
 import ./quotients { Quotients, part_fits, pieces }
 import ./wide { Wide }
@@ -59,7 +59,7 @@ pub fn Halved.weighted_sum(self, from: Int, to: Int) -> Wide {
 }
 
 // Returns the first x in the run whose remainder, over twice the divisor, is from `low` to `high`.
-pub fn Halved.find_between(self, from: Int, to: Int, low: i128, high: i128) -> Int? {
+pub fn Halved.find_remainder_in_any_range(self, from: Int, to: Int, low: i128, high: i128) -> Int? {
   proved require is_within(low, 3 << 125) and is_within(high, 3 << 125)
   claim if result is some(x) { from <= x < to and low <= @remainder(x) <= high }
   claim every x in from..(result else to) { not low <= @remainder(x) <= high }
@@ -91,7 +91,7 @@ fn Halved.find_with_parity(
   bit = @numerator(parity).floor_mod(2)
   (fewest, most) = ((low - bit + 1) >> 1, (high - bit) >> 1)
   part = @every_other(parity)
-  first = part.find_between(index(from, parity), index(to, parity), fewest, most)
+  first = part.find_remainder_in_any_range(index(from, parity), index(to, parity), fewest, most)
   spec end = if first is some(i) { 2 * i + parity } else { to }
   prove every x in from..end { x.floor_mod(2) != parity or not low <= @remainder(x) <= high } by {
     if x.floor_mod(2) == parity { term_by_parity(self, parity, part, x) }

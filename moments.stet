@@ -6,6 +6,7 @@
 part proofs/moments
 
 import ./division { bits, divide_nearest, is_narrow }
+import ./proofs/bounds { is_within, product_within }
 import ./proofs/ramps
 import ./stairs {
   Sliver, Stairs, area_fits, last_turn_ends_area, one_rise_fits, sliver_shape, treads_fit,
@@ -113,5 +114,3 @@ inline fn Total.add(edit self, sliver: Sliver, edit weight: Weight) {
     ends: new_ends,
   }
 }
-
-pub spec fn is_within(n: Int, limit: Int) -> Bool { -limit <= n <= limit }

@@ -222,25 +222,25 @@ pub fn comparisons(a: Wide, b: Wide) -> (Bool, Bool, Bool, Bool, Bool) {
   (a < b, a <= b, a == b, a >= b, a > b)
 }
 
-// A caller's own sum of Wides is never refused if it fits. The claim on `add` only covers the calls
-// that return.
-pub fn sum_that_fits(a: Wide, b: Wide) -> Wide {
+// A caller's own addition of Wides is never refused if it fits. The claim on `add` only covers the
+// calls that return.
+pub fn addition_that_fits(a: Wide, b: Wide) -> Wide {
   proved require fits_256_bits(a.value() + b.value())
   claim never panics
 
   a.add(b)
 }
 
-// Nor is a difference.
-pub fn difference_that_fits(a: Wide, b: Wide) -> Wide {
+// Nor is a subtraction.
+pub fn subtraction_that_fits(a: Wide, b: Wide) -> Wide {
   proved require fits_256_bits(a.value() - b.value())
   claim never panics
 
   a.sub(b)
 }
 
-// Nor is a product.
-pub fn product_that_fits(n: Wide, factor: Int) -> Wide {
+// Nor is a multiplication.
+pub fn multiplication_that_fits(n: Wide, factor: Int) -> Wide {
   proved require fits_256_bits(n.value() * factor)
   claim never panics
 

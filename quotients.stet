@@ -8,7 +8,8 @@ import ./division {
   Small, bits, divide_nearest, floor_divide, floor_divide_small, floor_divide_wide,
   quotient_is_unique,
 }
-import ./moments { is_within, max_wide_count, product_within }
+import ./moments { max_wide_count }
+import ./proofs/bounds { is_within, product_within }
 import ./proofs/ramps { Ramp }
 import ./runs { Count, LargeRun, SmallRun, max_weighted_count }
 import ./stairs { Stairs, max_count }
@@ -204,7 +205,14 @@ pub inline fn Quotients.smallest_remainder(self, from: Int, to: Int) -> Low? {
 }
 
 // Returns the first x in the run whose remainder is from `low` to `high`, including both.
-pub fn Quotients.find_remainder(self, from: Int, to: Int, low: Int, high: Int) -> Int? {
+// Those have to be in order, and be remainders themselves.
+pub fn Quotients.find_remainder_in_valid_range(
+  self,
+  from: Int,
+  to: Int,
+  low: Int,
+  high: Int,
+) -> Int? {
   require 0 <= low <= high < @divisor
   claim if result is some(x) { from <= x < to and low <= @remainder(x) <= high }
   claim every x in from..(result else to) { not low <= @remainder(x) <= high }
@@ -220,7 +228,13 @@ pub fn Quotients.find_remainder(self, from: Int, to: Int, low: Int, high: Int) -
 }
 
 // The same, for limits of any size and in either order.
-pub fn Quotients.find_between(self, from: Int, to: Int, low: i128, high: i128) -> Int? {
+pub fn Quotients.find_remainder_in_any_range(
+  self,
+  from: Int,
+  to: Int,
+  low: i128,
+  high: i128,
+) -> Int? {
   claim if result is some(x) { from <= x < to and low <= @remainder(x) <= high }
   claim every x in from..(result else to) { not low <= @remainder(x) <= high }
   claim @takes_pieces(1)
@@ -228,7 +242,7 @@ pub fn Quotients.find_between(self, from: Int, to: Int, low: i128, high: i128) -
 
   (fewest, most) = (max(low, 0), min(high, @divisor - 1))
   if fewest > most { return none }
-  @find_remainder(from, to, Int(fewest), Int(most))
+  @find_remainder_in_valid_range(from, to, Int(fewest), Int(most))
 }
 
 // Returns a run's remainders, less `origin` and modulo the divisor. They repeat after `divisor`

@@ -5,7 +5,7 @@ part proofs/raised
 
 import ./division { bits, quotient_is_unique }
 import ./halved { Halved }
-import ./moments { is_within, product_within }
+import ./proofs/bounds { is_within, product_within }
 import ./proofs/ramps
 import ./quotients { Quotients, part_fits, pieces }
 import ./wide { Wide }
@@ -196,7 +196,7 @@ fn Raised.find_on_side(self, raise: i128, from: Int, to: Int, low: i128, high: i
     term_on_side(self, side, x)
   }
 
-  side.find_between(from, to, low + raise, high + raise)
+  side.find_remainder_in_any_range(from, to, low + raise, high + raise)
 }
 
 // Looks among the even terms, and then for an earlier match among the odd ones.
@@ -221,8 +221,8 @@ fn Raised.find_by_steps(self, from: Int, to: Int, low: i128, high: i128) -> Int?
     left_by_steps(self, up_to_odd, up_to_even, x)
   }
 
-  even = up_to_even.find_between(from, to, even_low, even_high)
-  up_to_odd.find_between(from, even else to, odd_low, odd_high) else even
+  even = up_to_even.find_remainder_in_any_range(from, to, even_low, even_high)
+  up_to_odd.find_remainder_in_any_range(from, even else to, odd_low, odd_high) else even
 }
 
 // A search for a total takes a sum to start with, and one for each binary digit of the run's

@@ -7,7 +7,8 @@
 part proofs/runs
 
 import ./division { Small, is_narrow }
-import ./moments { Moments, can_weigh, is_within, max_wide_count, product_within }
+import ./moments { Moments, can_weigh, max_wide_count }
+import ./proofs/bounds { is_within, product_within }
 import ./stairs { Stairs, max_count }
 import ./wide { Wide, full_product, high_word, low_word }
 

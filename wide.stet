@@ -127,7 +127,7 @@ pub inline fn Wide.add(self, other: Wide) -> Wide {
   }
 }
 
-// Panics if the difference doesn't fit in 256 bits. This doesn't negate and add, since -2^255 can't
+// Panics if the answer doesn't fit in 256 bits. This doesn't negate and add, since -2^255 can't
 // be negated.
 pub inline fn Wide.sub(self, other: Wide) -> Wide {
   claim result.value() == @value() - other.value()

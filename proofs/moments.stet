@@ -155,11 +155,6 @@ spec fn Weight.is_bounded(self, whole: Stairs, stairs: Stairs) -> Bool {
 
 spec fn size(n: Int) -> Int { max(n, -n) }
 
-pub proof fn product_within(a: Int, a_limit: Int, b: Int, b_limit: Int) {
-  require is_within(a, a_limit), is_within(b, b_limit)
-  claim is_within(a * b, a_limit * b_limit)
-}
-
 // A whole tread lies inside the chord, and the chord is no longer than the run and its drift.
 proof fn tread_in_run(whole: Stairs, stairs: Stairs, weight: Weight) {
   require can_weigh(whole), weight.is_bounded(whole, stairs), stairs.height >= 2
