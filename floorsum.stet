@@ -14,9 +14,10 @@ part laws, rounded, ticks, proofs/laws, proofs/rounded, proofs/ticks
 
 import ./division { bits, divide, floor_divide_wide, gcd, quotient_is_unique }
 import ./proofs/bounds { product_within }
-import ./quotients { Quotients, pieces, ramp_term }
+import ./quotients { Quotients, ramp_term, takes_pieces }
 import ./raised { Raised, search_pieces, takes_few_sums }
 import ./wide { full_product, high_word, low_word }
+import ./work { pieces, rounded_passes, rounded_weighted_passes, weighted_pieces }
 
 pub type Wide = wide.Wide
 pub type Denominator = Int where it > 0
@@ -100,15 +101,12 @@ pub spec fn Line.has_remainder_between(self, x: Int, low: Fraction, high: Fracti
     and @exact_remainder(x) * high.denominator <= high.numerator * @exact_denominator()
 }
 
-// A call splits its run into at most this many pieces. In each, Euclid's algorithm swaps the axes
-// at most once for each binary digit of the slope's denominator, and a greatest common divisor
-// takes at most two steps for each. Those are all the loops that the calls below have, apart from
-// the one that `takes_few_sums` counts.
+// Besides its pieces, a call may find a common denominator, in at most two steps for each binary
+// digit of the slope's. Those are all the loops that the calls have, apart from the one that
+// `takes_few_sums` counts.
 spec fn takes_few_steps(line: Line, max_pieces: Int) -> Bool {
-  digits = bits(line.slope.denominator)
-  Quotients.large_run.calls.size <= max_pieces
-    and division.divide_nearest.calls.size <= max_pieces * digits
-    and division.odd_part.calls.size <= 2 * digits
+  takes_pieces(line.slope.denominator, max_pieces)
+    and division.odd_part.calls.size <= 2 * bits(line.slope.denominator)
 }
 
 // Returns `slope * x + offset`, rounded down.
@@ -139,7 +137,7 @@ pub fn Line.remainder(self, x: Int) -> Remainder {
 // Adds up the terms of a run.
 pub fn Line.sum(self, from: Int, to: Int) -> Wide {
   claim result.value() == @exact_sum(from, to)
-  claim takes_few_steps(self, pieces(from, to, 1 << 60))
+  claim takes_few_steps(self, pieces(from, to))
   claim never panics
   claim terminates
   claim never allocates
@@ -151,7 +149,7 @@ pub fn Line.sum(self, from: Int, to: Int) -> Wide {
 // Adds up the terms of a run, each multiplied by its x.
 pub fn Line.weighted_sum(self, from: Int, to: Int) -> Wide {
   claim result.value() == @exact_weighted_sum(from, to)
-  claim takes_few_steps(self, pieces(from, to, 1 << 59))
+  claim takes_few_steps(self, weighted_pieces(from, to))
   claim never panics
   claim terminates
   claim never allocates
@@ -163,7 +161,7 @@ pub fn Line.weighted_sum(self, from: Int, to: Int) -> Wide {
 // Counts the grid points (x, y) that are on or under the line, with x in the run and `y >= bottom`.
 pub fn Line.count_on_or_under(self, from: Int, to: Int, bottom: Int) -> Wide {
   claim result.value() == @exact_count(from, to, bottom, true)
-  claim takes_few_steps(self, pieces(from, to, 1 << 60))
+  claim takes_few_steps(self, pieces(from, to))
   claim never panics
   claim terminates
   claim never allocates
@@ -175,7 +173,7 @@ pub fn Line.count_on_or_under(self, from: Int, to: Int, bottom: Int) -> Wide {
 // The same, but leaves out the points that are on the line.
 pub fn Line.count_under(self, from: Int, to: Int, bottom: Int) -> Wide {
   claim result.value() == @exact_count(from, to, bottom, false)
-  claim takes_few_steps(self, pieces(from, to, 1 << 60))
+  claim takes_few_steps(self, pieces(from, to))
   claim never panics
   claim terminates
   claim never allocates
@@ -247,7 +245,7 @@ pub fn Line.first_total_at_least(self, from: Int, to: Int, budget: Wide) -> Int?
   claim if result is some(x) { from <= x < to }
   claim if result is some(x) { @exact_sum(from, x + 1) >= budget.value() }
   claim every x in from..(result else to) { @exact_sum(from, x + 1) < budget.value() }
-  claim takes_few_steps(self, 4 * search_pieces(from, to)) and takes_few_sums(from, to)
+  claim takes_few_steps(self, rounded_passes * search_pieces(from, to)) and takes_few_sums(from, to)
   claim never panics
   claim terminates
   claim never allocates

@@ -8,8 +8,9 @@ part proofs/halved
 import ./division { quotient_is_unique }
 import ./proofs/bounds { is_within }
 import ./proofs/ramps { Ramp }
-import ./quotients { Quotients, part_fits, pieces }
+import ./quotients { Quotients, part_fits, takes_pieces }
 import ./wide { Wide }
+import ./work { halved_passes, halved_weighted_passes, pieces, weighted_pieces }
 
 // The term at x is that of `whole`, halved and rounded down.
 pub data Halved { whole: Quotients }
@@ -24,7 +25,7 @@ pub spec fn Halved.remainder(self, x: Int) -> Int {
 
 pub fn Halved.sum(self, from: Int, to: Int) -> Wide {
   claim result.value() == @ramp().sum(from, to)
-  claim @whole.takes_pieces(2 * pieces(from, to, 1 << 60))
+  claim takes_pieces(@whole.divisor, halved_passes * pieces(from, to))
   claim never panics
 
   proof {
@@ -40,7 +41,7 @@ pub fn Halved.sum(self, from: Int, to: Int) -> Wide {
 
 pub fn Halved.weighted_sum(self, from: Int, to: Int) -> Wide {
   claim result.value() == @ramp().weighted_sum(from, to)
-  claim @whole.takes_pieces(3 * pieces(from, to, 1 << 59))
+  claim takes_pieces(@whole.divisor, halved_weighted_passes * weighted_pieces(from, to))
   claim never panics
 
   proof {
@@ -63,7 +64,7 @@ pub fn Halved.find_remainder_in_any_range(self, from: Int, to: Int, low: i128, h
   proved require is_within(low, 3 << 125) and is_within(high, 3 << 125)
   claim if result is some(x) { from <= x < to and low <= @remainder(x) <= high }
   claim every x in from..(result else to) { not low <= @remainder(x) <= high }
-  claim @whole.takes_pieces(2)
+  claim takes_pieces(@whole.divisor, halved_passes)
   claim never panics
 
   even = @find_with_parity(0, from, to, low, high)
@@ -84,7 +85,7 @@ fn Halved.find_with_parity(
     x.floor_mod(2) != parity or not low <= @remainder(x) <= high
   }
 
-  claim @whole.takes_pieces(1)
+  claim takes_pieces(@whole.divisor, 1)
   claim never panics
 
   // Halving the numerators takes the same last bit off each remainder.

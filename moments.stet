@@ -13,6 +13,7 @@ import ./stairs {
   turn_keeps_area,
 }
 import ./wide { full_product }
+import ./work { weighted_piece_size }
 
 // `area` is twice the sum of the terms' heights above the chord. `moment` is 24 times the sum of
 // each of those heights times its weight.
@@ -21,10 +22,8 @@ pub data Moments { area: Int, moment: i128 }
 // Weights need more room than areas do. Turns only go on while a whole tread lies inside the run,
 // which keeps every weight under 16 times the first width. With a narrow divisor, the turns add
 // next to nothing to a weight.
-pub const max_wide_count = 1 << 59
-
 pub spec fn can_weigh(stairs: Stairs) -> Bool {
-  stairs.width < max_wide_count or is_narrow(stairs.divisor)
+  stairs.width < weighted_piece_size or is_narrow(stairs.divisor)
 }
 
 pub inline fn Moments.of(stairs: Stairs) -> Moments {

@@ -2,6 +2,7 @@
 // definitions that the calls' own claims use, so a slip in one of those would show up here.
 
 import ./floorsum { Fraction, Line, Remainder, RoundedLine, Wide }
+import ./work
 
 // A term is never more than the line's value, and with its remainder it makes up all of that.
 pub proof fn rounding_loses_nothing(line: Line, x: Int) {
@@ -209,6 +210,15 @@ pub proof fn budget_agrees_with_rounded_bill(
   spec is_used_up = rounded.sum(from, x + 1).value() >= budget.value()
   claim if first == x { is_used_up }
   claim if is_used_up { first is some(at) and from <= at <= x }
+}
+
+// The claims on work name the sizes that the code uses, so smaller pieces or more passes would
+// loosen them unnoticed. These are the numbers in README.md's table.
+pub proof fn work_is_as_promised(from: Int, to: Int) {
+  require from <= to
+  claim work.pieces(from, to) == (to - from).ceil_div(1 << 60)
+  claim work.weighted_pieces(from, to) == (to - from).ceil_div(1 << 59)
+  claim work.rounded_passes == 4 and work.rounded_weighted_passes == 6
 }
 
 // Any two Wides compare as the whole numbers that they stand for, however far apart those are.

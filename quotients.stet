@@ -8,12 +8,12 @@ import ./division {
   Small, bits, divide_nearest, floor_divide, floor_divide_small, floor_divide_wide,
   quotient_is_unique,
 }
-import ./moments { max_wide_count }
 import ./proofs/bounds { is_within, product_within }
 import ./proofs/ramps { Ramp }
-import ./runs { Count, LargeRun, SmallRun, max_weighted_count }
-import ./stairs { Stairs, max_count }
+import ./runs { Count, LargeRun, SmallRun, size_to_weigh }
+import ./stairs { Stairs }
 import ./wide { Wide }
+import ./work { piece_size, pieces, weighted_pieces }
 
 // The term at x is `(rate * x + shift) / divisor`, rounded down.
 pub type Quotients { pub readonly rate: Int, pub readonly shift: i128, pub readonly divisor: Int }
@@ -45,6 +45,13 @@ pub spec fn Quotients.exact_count(self, from: Int, to: Int, bottom: Int) -> Int 
   }
 }
 
+// Euclid's algorithm is run on at most this many pieces. In each, it swaps the axes at most once
+// for each binary digit of the divisor. Every claim on pieces is made through this.
+pub spec fn takes_pieces(divisor: Int, max_pieces: Int) -> Bool {
+  Quotients.large_run.calls.size <= max_pieces
+    and divide_nearest.calls.size <= max_pieces * bits(divisor)
+}
+
 inline fn Quotients.numerator(self, x: Int) -> i128 { i128(@rate) * x + @shift }
 
 // Returns the term at x, and its remainder.
@@ -56,8 +63,7 @@ pub inline fn Quotients.divide_at(self, x: Int) -> (i128, Int) {
 
 pub fn Quotients.sum(self, from: Int, to: Int) -> Wide {
   claim result.value() == @ramp().sum(from, to)
-  claim Quotients.large_run.calls.size <= pieces(from, to, max_count)
-  claim divide_nearest.calls.size <= pieces(from, to, max_count) * bits(@divisor)
+  claim takes_pieces(@divisor, pieces(from, to))
   claim never panics
   claim terminates
 
@@ -68,8 +74,7 @@ pub fn Quotients.sum(self, from: Int, to: Int) -> Wide {
 
 pub fn Quotients.weighted_sum(self, from: Int, to: Int) -> Wide {
   claim result.value() == @ramp().weighted_sum(from, to)
-  claim Quotients.large_run.calls.size <= pieces(from, to, max_wide_count)
-  claim divide_nearest.calls.size <= pieces(from, to, max_wide_count) * bits(@divisor)
+  claim takes_pieces(@divisor, weighted_pieces(from, to))
   claim never panics
   claim terminates
 
@@ -81,31 +86,19 @@ pub fn Quotients.weighted_sum(self, from: Int, to: Int) -> Wide {
   @large_weighted_sum(from, to)
 }
 
-// The number of pieces of a given size that a run is added up in.
-pub spec fn pieces(from: Int, to: Int, size: Count) -> Int { max(to - from, 0).ceil_div(size) }
-
-// Euclid's algorithm is run on at most this many pieces. In each, it swaps the axes at most once
-// for each binary digit of the divisor.
-pub spec fn Quotients.takes_pieces(self, max_pieces: Int) -> Bool {
-  Quotients.large_run.calls.size <= max_pieces
-    and divide_nearest.calls.size <= max_pieces * bits(@divisor)
-}
-
 fn Quotients.large_sum(self, from: Int, to: Int) -> Wide {
   claim result.value() == @ramp().sum(from, to)
-  claim Quotients.large_run.calls.size <= pieces(from, to, max_count)
-  claim divide_nearest.calls.size <= pieces(from, to, max_count) * bits(@divisor)
+  claim takes_pieces(@divisor, pieces(from, to))
   claim never panics
 
   var total = Wide.of(0), at = from
   while at < to {
     invariant from <= at <= max(from, to) and total.value() == @ramp().sum(from, at)
-    invariant Quotients.large_run.calls.size + pieces(at, to, max_count)
-      <= pieces(from, to, max_count)
-    invariant divide_nearest.calls.size <= Quotients.large_run.calls.size * bits(@divisor)
-    decreases pieces(at, to, max_count)
+    invariant Quotients.large_run.calls.size + pieces(at, to) <= pieces(from, to)
+    invariant takes_pieces(@divisor, Quotients.large_run.calls.size)
+    decreases pieces(at, to)
 
-    run = @large_run(at, to, max_count)
+    run = @large_run(at, to, piece_size)
     proof add_piece(self, from, at, run.count, run.stairs)
     total = total.add(run.sum())
     at += run.count
@@ -116,19 +109,17 @@ fn Quotients.large_sum(self, from: Int, to: Int) -> Wide {
 
 fn Quotients.large_weighted_sum(self, from: Int, to: Int) -> Wide {
   claim result.value() == @ramp().weighted_sum(from, to)
-  claim Quotients.large_run.calls.size <= pieces(from, to, max_wide_count)
-  claim divide_nearest.calls.size <= pieces(from, to, max_wide_count) * bits(@divisor)
+  claim takes_pieces(@divisor, weighted_pieces(from, to))
   claim never panics
 
   var total = Wide.of(0), at = from
   while at < to {
     invariant from <= at <= max(from, to) and total.value() == @ramp().weighted_sum(from, at)
-    invariant Quotients.large_run.calls.size + pieces(at, to, max_wide_count)
-      <= pieces(from, to, max_wide_count)
-    invariant divide_nearest.calls.size <= Quotients.large_run.calls.size * bits(@divisor)
-    decreases pieces(at, to, max_wide_count)
+    invariant Quotients.large_run.calls.size + weighted_pieces(at, to) <= weighted_pieces(from, to)
+    invariant takes_pieces(@divisor, Quotients.large_run.calls.size)
+    decreases weighted_pieces(at, to)
 
-    run = @large_run(at, to, max_weighted_count(@divisor))
+    run = @large_run(at, to, size_to_weigh(@divisor))
     proof add_piece(self, from, at, run.count, run.stairs)
     piece = run.weighted_sum()
     total = total.add(piece)
@@ -237,7 +228,7 @@ pub fn Quotients.find_remainder_in_any_range(
 ) -> Int? {
   claim if result is some(x) { from <= x < to and low <= @remainder(x) <= high }
   claim every x in from..(result else to) { not low <= @remainder(x) <= high }
-  claim @takes_pieces(1)
+  claim takes_pieces(@divisor, 1)
   claim never panics
 
   (fewest, most) = (max(low, 0), min(high, @divisor - 1))

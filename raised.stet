@@ -7,8 +7,9 @@ import ./division { bits, quotient_is_unique }
 import ./halved { Halved }
 import ./proofs/bounds { is_within, product_within }
 import ./proofs/ramps
-import ./quotients { Quotients, part_fits, pieces }
+import ./quotients { Quotients, part_fits, takes_pieces }
 import ./wide { Wide }
+import ./work { piece_size, pieces, rounded_passes, rounded_weighted_passes, weighted_pieces }
 
 // The terms of the base that get the other raise.
 pub type Exception = negative | odd
@@ -98,7 +99,7 @@ pub inline fn Raised.divide_at(self, x: Int) -> (i128, Int) {
 
 pub fn Raised.sum(self, from: Int, to: Int) -> Wide {
   claim result.value() == @exact_sum(from, to)
-  claim @base.takes_pieces(4 * pieces(from, to, 1 << 60))
+  claim takes_pieces(@base.divisor, rounded_passes * pieces(from, to))
   claim never panics
 
   if @goes_by_parity() {
@@ -124,7 +125,7 @@ pub fn Raised.sum(self, from: Int, to: Int) -> Wide {
 
 pub fn Raised.weighted_sum(self, from: Int, to: Int) -> Wide {
   claim result.value() == @exact_weighted_sum(from, to)
-  claim @base.takes_pieces(6 * pieces(from, to, 1 << 59))
+  claim takes_pieces(@base.divisor, rounded_weighted_passes * weighted_pieces(from, to))
   claim never panics
 
   if @goes_by_parity() {
@@ -151,7 +152,7 @@ pub fn Raised.weighted_sum(self, from: Int, to: Int) -> Wide {
 // Adds up what `divide_at` leaves of each numerator in the run.
 pub fn Raised.total_left(self, from: Int, to: Int) -> Wide {
   claim result.value() == @exact_total_left(from, to) and -(1 << 127) <= result.value() <= 1 << 127
-  claim @base.takes_pieces(4 * pieces(from, to, 1 << 60))
+  claim takes_pieces(@base.divisor, rounded_passes * pieces(from, to))
   claim never panics
 
   if from >= to { return Wide.of(0) }
@@ -174,7 +175,7 @@ pub fn Raised.find_left(self, from: Int, to: Int, low: i128, high: i128) -> Int?
   proved require is_within(low, 1 << 126) and is_within(high, 1 << 126)
   claim if result is some(x) { from <= x < to and low <= @left(x) <= high }
   claim every x in from..(result else to) { not low <= @left(x) <= high }
-  claim @base.takes_pieces(4)
+  claim takes_pieces(@base.divisor, rounded_passes)
   claim never panics
 
   if @goes_by_parity() { return @find_by_steps(from, to, low, high) }
@@ -188,7 +189,7 @@ fn Raised.find_on_side(self, raise: i128, from: Int, to: Int, low: i128, high: i
   proved require 0 <= raise <= @base.divisor and every x in from..to { @raise_at(x) == raise }
   claim if result is some(x) { from <= x < to and low <= @left(x) <= high }
   claim every x in from..(result else to) { not low <= @left(x) <= high }
-  claim @base.takes_pieces(1)
+  claim takes_pieces(@base.divisor, 1)
   claim never panics
 
   side = @by(raise)
@@ -205,7 +206,7 @@ fn Raised.find_by_steps(self, from: Int, to: Int, low: i128, high: i128) -> Int?
   proved require @goes_by_parity()
   claim if result is some(x) { from <= x < to and low <= @left(x) <= high }
   claim every x in from..(result else to) { not low <= @left(x) <= high }
-  claim @base.takes_pieces(4)
+  claim takes_pieces(@base.divisor, rounded_passes)
   claim never panics
 
   // Each remainder here is counted from a step up, and its term lasts until the other kind of step.
@@ -232,13 +233,13 @@ pub spec fn takes_few_sums(from: Int, to: Int) -> Bool {
 }
 
 // Together, those sums have at most this many pieces.
-pub spec fn search_pieces(from: Int, to: Int) -> Int { pieces(from, to, 1 << 60) + bits(to - from) }
+pub spec fn search_pieces(from: Int, to: Int) -> Int { pieces(from, to) + bits(to - from) }
 
 // Returns the first x in the run at which the terms so far add up to at least the budget.
 pub fn Raised.find_total(self, from: Int, to: Int, budget: Wide) -> Int? {
   claim if result is some(x) { from <= x < to and @reaches(from, x, budget.value()) }
   claim every x in from..(result else to) { not @reaches(from, x, budget.value()) }
-  claim @base.takes_pieces(4 * search_pieces(from, to))
+  claim takes_pieces(@base.divisor, rounded_passes * search_pieces(from, to))
   claim takes_few_sums(from, to)
   claim never panics
 
@@ -266,12 +267,12 @@ fn Raised.bisect_total(self, from: Int, start: Int, end: Int, budget: Wide) -> I
   proved require from <= start < end and every x in start..end { @term(x) >= 0 }
   claim if result is some(x) { start <= x < end and @reaches(from, x, budget.value()) }
   claim every x in start..(result else end) { not @reaches(from, x, budget.value()) }
-  claim @base.takes_pieces(4 * search_pieces(from, end))
+  claim takes_pieces(@base.divisor, rounded_passes * search_pieces(from, end))
   claim takes_few_sums(from, end)
   claim never panics
 
   var low = start, high = end, before_low = @sum(from, start)
-  spec var spent = pieces(from, start, 1 << 60)  // The pieces that have been added up so far.
+  spec var spent = pieces(from, start)  // The pieces that have been added up so far.
   while low < high {
     invariant start <= low <= high <= end and before_low.value() == @exact_sum(from, low)
 
@@ -280,7 +281,7 @@ fn Raised.bisect_total(self, from: Int, start: Int, end: Int, budget: Wide) -> I
 
     // And it's no earlier than `low`.
     invariant every x in start..low { not @reaches(from, x, budget.value()) }
-    invariant @base.takes_pieces(4 * spent)
+    invariant takes_pieces(@base.divisor, rounded_passes * spent)
     invariant spent + pieces_to_bisect(high - low) <= search_pieces(from, end)
     invariant Raised.sum.calls.size + bits(high - low) <= bits(end - from) + 1
     decreases high - low
@@ -292,7 +293,7 @@ fn Raised.bisect_total(self, from: Int, start: Int, end: Int, budget: Wide) -> I
     }
 
     total = before_low.add(@sum(low, middle + 1))
-    spec spent += pieces(low, middle + 1, 1 << 60)
+    spec spent += pieces(low, middle + 1)
     if total >= budget {
       high = middle
     } else {

@@ -145,7 +145,7 @@ pub fn RoundedLine.difference(self, x: Int) -> Difference {
 // Adds up the terms of a run.
 pub fn RoundedLine.sum(self, from: Int, to: Int) -> Wide {
   claim result.value() == @exact_sum(from, to)
-  claim takes_few_steps(@line, 4 * pieces(from, to, 1 << 60))
+  claim takes_few_steps(@line, rounded_passes * pieces(from, to))
   claim never panics
   claim terminates
   claim never allocates
@@ -158,7 +158,7 @@ pub fn RoundedLine.sum(self, from: Int, to: Int) -> Wide {
 // Adds up the terms of a run, each multiplied by its x.
 pub fn RoundedLine.weighted_sum(self, from: Int, to: Int) -> Wide {
   claim result.value() == @exact_weighted_sum(from, to)
-  claim takes_few_steps(@line, 6 * pieces(from, to, 1 << 59))
+  claim takes_few_steps(@line, rounded_weighted_passes * weighted_pieces(from, to))
   claim never panics
   claim terminates
   claim never allocates
@@ -172,7 +172,7 @@ pub fn RoundedLine.weighted_sum(self, from: Int, to: Int) -> Wide {
 pub fn RoundedLine.total_difference(self, from: Int, to: Int) -> TotalDifference {
   spec exact = @exact_total_difference(from, to)
   claim @line.is_fraction(exact, result.numerator.value(), result.denominator)
-  claim takes_few_steps(@line, 4 * pieces(from, to, 1 << 60))
+  claim takes_few_steps(@line, rounded_passes * pieces(from, to))
   claim never panics
   claim terminates
   claim never allocates
@@ -204,7 +204,7 @@ pub fn RoundedLine.first_difference_between(
   claim if result is some(x) { from <= x < to }
   claim if result is some(x) { @has_difference_between(x, low, high) }
   claim every x in from..(result else to) { not @has_difference_between(x, low, high) }
-  claim takes_few_steps(@line, max_pieces: 4)
+  claim takes_few_steps(@line, max_pieces: rounded_passes)
   claim never panics
   claim terminates
   claim never allocates
@@ -234,7 +234,8 @@ pub fn RoundedLine.first_total_at_least(self, from: Int, to: Int, budget: Wide) 
   claim if result is some(x) { from <= x < to }
   claim if result is some(x) { @exact_sum(from, x + 1) >= budget.value() }
   claim every x in from..(result else to) { @exact_sum(from, x + 1) < budget.value() }
-  claim takes_few_steps(@line, 4 * search_pieces(from, to)) and takes_few_sums(from, to)
+  claim takes_few_steps(@line, rounded_passes * search_pieces(from, to))
+    and takes_few_sums(from, to)
   claim never panics
   claim terminates
   claim never allocates

@@ -7,15 +7,17 @@
 part proofs/runs
 
 import ./division { Small, is_narrow }
-import ./moments { Moments, can_weigh, max_wide_count }
+import ./moments { Moments, can_weigh }
 import ./proofs/bounds { is_within, product_within }
-import ./stairs { Stairs, max_count }
+import ./stairs { Stairs }
 import ./wide { Wide, full_product, high_word, low_word }
+import ./work { piece_size, weighted_piece_size }
 
-pub type Count = Int where 1 <= it <= max_count
+pub type Count = Int where 1 <= it <= piece_size
 
-pub inline fn max_weighted_count(divisor: Int) -> Count {
-  if is_narrow(divisor) { max_count } else { max_wide_count }
+// Returns the size of a weighted sum's pieces.
+pub inline fn size_to_weigh(divisor: Int) -> Count {
+  if is_narrow(divisor) { piece_size } else { weighted_piece_size }
 }
 
 // The first formula above.
@@ -138,7 +140,7 @@ pub inline fn LargeRun.weighted_sum(self) -> Wide {
   sum = @sum_with(moments.area)
   proof {
     product_within(sum.value(), 1 << 188, @from, 1 << 63)
-    product_within(sum.value(), 1 << 188, @count - 1, max_count)
+    product_within(sum.value(), 1 << 188, @count - 1, piece_size)
     product_within(@rise, 1 << 127, 2 * @count * (@count + 1), 1 << 122)
   }
 

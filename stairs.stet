@@ -15,9 +15,7 @@ part proofs/stairs
 
 import ./division { Flip, Nearest, bits, divide, divide_nearest, is_narrow }
 import ./proofs/ramps { Ramp }
-
-// A longer run is added up in pieces, so that a turn's numbers fit in Ints.
-pub const max_count = 1 << 60
+import ./work { piece_size }
 
 // The stairs rise by `height` from column 0 to column `width`. If they're flipped, `start` and
 // `end` stand for each other. Really swapping them would make each one's division wait for the
@@ -31,7 +29,7 @@ pub type Stairs {
   pub readonly end: Int,
   pub readonly flip: Flip,
 }
-  claim 0 <= @width < max_count and 0 <= 2 * @height <= @width + 1
+  claim 0 <= @width < piece_size and 0 <= 2 * @height <= @width + 1
   claim 0 <= 2 * @step <= @divisor and 0 <= @start < @divisor and 0 <= @end < @divisor
   claim @step * @width + @flip.signed(@start - @end) == @divisor * @height
 
@@ -60,7 +58,7 @@ pub inline fn Stairs.new(
   start: Int,
   end: Int,
 ) -> Stairs {
-  proved require 0 <= width < max_count and step * width + start == divisor * height + end
+  proved require 0 <= width < piece_size and step * width + start == divisor * height + end
   proved require 0 <= step < divisor and 0 <= start < divisor and 0 <= end < divisor
   spec ramp = Ramp { step, start, divisor }
   claim result.width == width and result.divisor == divisor

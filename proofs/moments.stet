@@ -150,7 +150,8 @@ spec fn Weight.is_bounded(self, whole: Stairs, stairs: Stairs) -> Bool {
     and scale.pace * stairs.divisor - scale.lag * stairs.step == whole.divisor
     and 8 * (size(@ends + @per_row) + size(longer)) <= 2 * scale.drift()
     and 8 * size(longer) <= scale.drift()
-    and scale.drift() <= if whole.width < max_wide_count { 27 * max_wide_count } else { little }
+    and scale.drift()
+      <= if whole.width < weighted_piece_size { 27 * weighted_piece_size } else { little }
 }
 
 spec fn size(n: Int) -> Int { max(n, -n) }
@@ -163,7 +164,7 @@ proof fn tread_in_run(whole: Stairs, stairs: Stairs, weight: Weight) {
   spec step = scale.pace * stairs.short_tread()
   claim 2 * scale.pace <= step
   claim 8 * step <= 8 * whole.width + scale.drift() - 8 * scale.pace + 16 * scale.lag
-  claim whole.width < max_wide_count or (step <= 1 << 33 and stairs.short_tread() <= 1 << 32)
+  claim whole.width < weighted_piece_size or (step <= 1 << 33 and stairs.short_tread() <= 1 << 32)
 
   treads_fit(stairs)
   treads = stairs.height - 1
@@ -265,15 +266,15 @@ spec fn is_thin(stairs: Stairs, sliver: Sliver) -> Bool {
 spec fn Weight.is_light(self, whole: Stairs, sliver: Sliver) -> Bool {
   is_within(
     @ends + @new_ends(sliver),
-    (if whole.width < max_wide_count { 16 } else { 4 }) * max_wide_count,
+    (if whole.width < weighted_piece_size { 16 } else { 4 }) * weighted_piece_size,
   )
-    and is_within(@across, 5 * max_wide_count)
-    and is_within(@new_across(sliver), 5 * max_wide_count)
+    and is_within(@across, 5 * weighted_piece_size)
+    and is_within(@new_across(sliver), 5 * weighted_piece_size)
 }
 
 // The moment moves by at most this much while the width goes down by this many columns.
 spec fn allowance(whole: Stairs, columns: Int) -> Int {
-  if whole.width < max_wide_count { (448 << 59) * columns } else { (224 << 59) * columns }
+  if whole.width < weighted_piece_size { (448 << 59) * columns } else { (224 << 59) * columns }
 }
 
 proof fn heft_is_allowed(whole: Stairs, stairs: Stairs, weight: Weight, sliver: Sliver) {
@@ -283,19 +284,19 @@ proof fn heft_is_allowed(whole: Stairs, stairs: Stairs, weight: Weight, sliver: 
   claim 2 * weight.heft(sliver) <= allowance(whole, span)
 
   ends = weight.ends + weight.new_ends(sliver)
-  if whole.width < max_wide_count {
-    product_within(2 * sliver.area, 7 * span, ends, 16 * max_wide_count)
+  if whole.width < weighted_piece_size {
+    product_within(2 * sliver.area, 7 * span, ends, 16 * weighted_piece_size)
   } else {
-    product_within(2 * sliver.area, 7 * span, ends, 4 * max_wide_count)
+    product_within(2 * sliver.area, 7 * span, ends, 4 * weighted_piece_size)
   }
 
-  product_within(first_lean(sliver), 2 * span, weight.across, 5 * max_wide_count)
-  product_within(second_lean(sliver), 8 * span, weight.new_across(sliver), 5 * max_wide_count)
+  product_within(first_lean(sliver), 2 * span, weight.across, 5 * weighted_piece_size)
+  product_within(second_lean(sliver), 8 * span, weight.new_across(sliver), 5 * weighted_piece_size)
 }
 
 proof fn sliver_is_thin(stairs: Stairs, sliver: Sliver) {
   require stairs.has_sliver(sliver)
-  require stairs.width < max_wide_count or stairs.short_tread() <= 1 << 32
+  require stairs.width < weighted_piece_size or stairs.short_tread() <= 1 << 32
   claim is_thin(stairs, sliver) and sliver_has_room(sliver)
 
   treads_fit(stairs)
@@ -305,7 +306,7 @@ proof fn sliver_fits(whole: Stairs, stairs: Stairs, weight: Weight, sliver: Sliv
   require can_weigh(whole), stairs.width <= whole.width, weight.is_bounded(whole, stairs)
   require stairs.has_sliver(sliver)
   claim weight.has_room(sliver) and is_thin(stairs, sliver) and weight.is_light(whole, sliver)
-  claim is_within(weight.per_row * sliver.stretch, 3 * max_wide_count)
+  claim is_within(weight.per_row * sliver.stretch, 3 * weighted_piece_size)
 
   tread_in_run(whole, stairs, weight)
   moves_in_tread(stairs, weight, sliver)
@@ -329,8 +330,8 @@ proof fn last_sliver_fits(whole: Stairs, stairs: Stairs, weight: Weight, sliver:
   require can_weigh(whole), stairs.width <= whole.width, weight.is_bounded(whole, stairs)
   require stairs.ends_with(sliver)
   claim weight.has_room(sliver) and is_thin(stairs, sliver) and weight.is_light(whole, sliver)
-  claim is_within(weight.per_row * sliver.stretch, 5 * max_wide_count)
-  claim is_within(weight.per_column * stairs.height, 5 * max_wide_count)
+  claim is_within(weight.per_row * sliver.stretch, 5 * weighted_piece_size)
+  claim is_within(weight.per_column * stairs.height, 5 * weighted_piece_size)
 
   width_in_run(whole, stairs, weight)
   pace = weight.scale(stairs).pace

@@ -225,10 +225,10 @@ pub proof fn part_fits(quotients: Quotients, from: Int, to: Int, start: Int, end
   spec (count, digits) = (max(end - start, 0), bits(quotients.divisor))
   claim is_within(quotients.ramp().sum(start, end), count * (1 << 127))
   claim is_within(quotients.ramp().weighted_sum(start, end), count * (1 << 190))
-  claim pieces(start, end, max_count) <= pieces(from, to, max_count)
-  claim pieces(start, end, max_count) * digits <= pieces(from, to, max_count) * digits
-  claim pieces(start, end, max_wide_count) <= pieces(from, to, max_wide_count)
-  claim pieces(start, end, max_wide_count) * digits <= pieces(from, to, max_wide_count) * digits
+  claim pieces(start, end) <= pieces(from, to)
+  claim pieces(start, end) * digits <= pieces(from, to) * digits
+  claim weighted_pieces(start, end) <= weighted_pieces(from, to)
+  claim weighted_pieces(start, end) * digits <= weighted_pieces(from, to) * digits
 
   ramps.sums_fit(quotients.ramp(), start, end)
 }

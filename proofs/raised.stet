@@ -229,4 +229,4 @@ proof fn short_until_here(raised: Raised, from: Int, start: Int, last: Int, budg
 }
 
 // Each step halves the count, and has at most one piece that isn't full.
-spec fn pieces_to_bisect(count: Int) -> Int { count / (1 << 60) + bits(count) }
+spec fn pieces_to_bisect(count: Int) -> Int { count / piece_size + bits(count) }
