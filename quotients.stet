@@ -86,6 +86,9 @@ pub fn Quotients.weighted_sum(self, from: Int, to: Int) -> Wide {
   @large_weighted_sum(from, to)
 }
 
+// This and `large_weighted_sum` are nearly the same loop, and stay apart for their proofs. Each
+// invariant names its own sum. One loop with a flag is slower to prove, and makes an importer who
+// relies on a plain sum prove the weighted one too.
 fn Quotients.large_sum(self, from: Int, to: Int) -> Wide {
   claim result.value() == @ramp().sum(from, to)
   claim takes_pieces(@divisor, pieces(from, to))

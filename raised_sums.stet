@@ -25,25 +25,7 @@ pub fn Raised.sum(self, from: Int, to: Int) -> Wide {
   claim takes_pieces(@base.divisor, rounded_passes * pieces(from, to))
   claim never panics
 
-  if @goes_by_parity() {
-    proof {
-      sums_by_steps(self, @up_to_odd(), @up_to_even(), from, to)
-      ramps.sums_fit(@up_to_odd().ramp(), from, to)
-      ramps.sums_fit(@up_to_even().ramp(), from, to)
-    }
-
-    return @up_to_odd().sum(from, to).add(@up_to_even().sum(from, to))
-  }
-
-  sides = @sides(from, to)
-  (before, after) = (@by(sides.before), @by(sides.after))
-  proof {
-    sums_by_sides(self, sides, before, after, from, to)
-    part_fits(before, from, to, from, sides.cut)
-    part_fits(after, from, to, sides.cut, to)
-  }
-
-  before.sum(from, sides.cut).add(after.sum(sides.cut, to))
+  @add_up(from, to, halved => halved.sum(from, to), (side, start, end) => side.sum(start, end))
 }
 
 pub fn Raised.weighted_sum(self, from: Int, to: Int) -> Wide {
@@ -51,6 +33,22 @@ pub fn Raised.weighted_sum(self, from: Int, to: Int) -> Wide {
   claim takes_pieces(@base.divisor, rounded_weighted_passes * weighted_pieces(from, to))
   claim never panics
 
+  @add_up(
+    from,
+    to,
+    halved => halved.weighted_sum(from, to),
+    (side, start, end) => side.weighted_sum(start, end),
+  )
+}
+
+// Puts either sum together, from that of the run's steps or that of its sides.
+inline fn Raised.add_up(
+  self,
+  from: Int,
+  to: Int,
+  of_steps: fn(Halved) -> Wide,
+  of_side: fn(Quotients, Int, Int) -> Wide,
+) -> Wide {
   if @goes_by_parity() {
     proof {
       sums_by_steps(self, @up_to_odd(), @up_to_even(), from, to)
@@ -58,7 +56,7 @@ pub fn Raised.weighted_sum(self, from: Int, to: Int) -> Wide {
       ramps.sums_fit(@up_to_even().ramp(), from, to)
     }
 
-    return @up_to_odd().weighted_sum(from, to).add(@up_to_even().weighted_sum(from, to))
+    return of_steps(@up_to_odd()).add(of_steps(@up_to_even()))
   }
 
   sides = @sides(from, to)
@@ -69,7 +67,7 @@ pub fn Raised.weighted_sum(self, from: Int, to: Int) -> Wide {
     part_fits(after, from, to, sides.cut, to)
   }
 
-  before.weighted_sum(from, sides.cut).add(after.weighted_sum(sides.cut, to))
+  of_side(before, from, sides.cut).add(of_side(after, sides.cut, to))
 }
 
 // Adds up what `divide_at` leaves of each numerator in the run.
