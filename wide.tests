@@ -1,6 +1,20 @@
+// Every test of a Wide by itself belongs here, including those of its panics.
+
 import big { Integer }
 import sim
 import tasks
+import ./tests/cases { highest_wide, lowest_wide }
+
+// Returns 2^exponent, up to 2^254.
+fn power(exponent: Int) -> Wide {
+  var n = Wide.of(1)
+  for _ in 0..exponent { n = n.mul(2) }
+  n
+}
+
+const zero = Wide.of(0)
+const one = Wide.of(1)
+const minus_one = Wide.of(-1)
 
 // These are the numbers at which a carry or a sign crosses from one word to the next.
 const edges: List<i128> = [
@@ -59,6 +73,24 @@ test "dividing and multiplying by an Int agree with big integers" {
   }
 }
 
+test "dividing a Wide by a number that isn't positive panics" {
+  sim.allow_panics(2)
+  for divisor in [0, -1] {
+    expect tasks.isolated(() => Wide.of(7).floor_div(divisor)) fails tasks.StopReport { .. }
+  }
+}
+
+test "adding or multiplying Wides panics rather than wrap around" {
+  sim.allow_panics(4)
+  quarter = power(254)
+  expect lowest_wide.add(quarter).add(quarter) == Wide.of(0)
+
+  expect tasks.isolated(() => quarter.add(quarter)) fails tasks.StopReport { .. }
+  expect tasks.isolated(() => lowest_wide.add(Wide.of(-1))) fails tasks.StopReport { .. }
+  expect tasks.isolated(() => quarter.mul(2)) fails tasks.StopReport { .. }
+  expect tasks.isolated(() => lowest_wide.mul(-1)) fails tasks.StopReport { .. }
+}
+
 // Every word of these is at or next to one of its ends, or 0.
 fn edge_wides() -> List<Wide> {
   words = [0, 1, u64.max_value()]
@@ -74,6 +106,30 @@ fn edge_wides() -> List<Wide> {
   numbers
 }
 
+test "Wides are ordered by value, however far apart they are" {
+  rising = [
+    lowest_wide,
+    power(128).mul(-1),
+    power(64).mul(-1),
+    minus_one,
+    zero,
+    power(63),
+    Wide.of((1 << 64) - 1),
+    power(64),
+    power(127),
+    power(128),
+    power(191),
+    power(192),
+    highest_wide,
+  ]
+
+  for i, a in rising {
+    for j, b in rising {
+      expect (a < b, a <= b, a == b, a >= b, a > b) == (i < j, i <= j, i == j, i >= j, i > j)
+    }
+  }
+}
+
 test "comparing agrees with big integers, whichever words differ" {
   numbers = edge_wides()
   for a in numbers {
@@ -86,7 +142,7 @@ test "comparing agrees with big integers, whichever words differ" {
 }
 
 // The answer has to be exact if it fits, and a panic if it doesn't.
-fn check_difference(a: Wide, b: Wide) {
+fn check_subtraction(a: Wide, b: Wide) {
   exact = a.to_big().sub(b.to_big())
   limit = Integer.from_int(1).shl(255)
   if exact.compare(limit.mul_int(-1)) >= 0 and exact.compare(limit) < 0 {
@@ -98,14 +154,32 @@ fn check_difference(a: Wide, b: Wide) {
 
 test "subtracting agrees with big integers" (a: Wide, b: Wide) {
   sim.allow_panics(1)
-  check_difference(a, b)
+  check_subtraction(a, b)
 }
 
 test "subtracting agrees with big integers, whichever words borrow" {
   numbers = edge_wides()
   a = numbers[each(0..numbers.size)]
   sim.allow_panics(numbers.size)
-  for b in numbers { check_difference(a, b) }
+  for b in numbers { check_subtraction(a, b) }
+}
+
+test "a subtraction borrows through every word" {
+  expect "{power(192).sub(one)}" == "6277101735386680763835789423207666416102355444464034512895"
+  expect zero.sub(one) == minus_one
+}
+
+test "a subtraction may land on either end of a Wide" {
+  expect minus_one.sub(lowest_wide) == highest_wide
+  expect lowest_wide.sub(lowest_wide) == zero
+  expect minus_one.sub(highest_wide) == lowest_wide
+}
+
+test "a subtraction that goes past either end of a Wide panics" {
+  sim.allow_panics(3)
+  for (a, b) in [(zero, lowest_wide), (lowest_wide, one), (highest_wide, minus_one)] {
+    expect tasks.isolated(() => a.sub(b)) fails tasks.StopReport { .. }
+  }
 }
 
 expect "{Wide.of(0)} {Wide.of(-42)}" == "0 -42"
@@ -126,9 +200,12 @@ test "printing agrees with big integers around each power of ten" {
   }
 }
 
-test "the lowest and the highest Wide can be printed" {
+test "the lowest and the highest Wide have every word at an end" {
   ones = u64.max_value()
-  lowest = Wide { top: Int.min_value(), upper: 0, lower: 0, bottom: 0 }
-  highest = Wide { top: Int.max_value(), upper: ones, lower: ones, bottom: ones }
-  for n in [lowest, highest] { expect n.text() == n.to_big().decimal() }
+  expect lowest_wide == Wide { top: Int.min_value(), upper: 0, lower: 0, bottom: 0 }
+  expect highest_wide == Wide { top: Int.max_value(), upper: ones, lower: ones, bottom: ones }
+}
+
+test "the lowest and the highest Wide can be printed" {
+  for n in [lowest_wide, highest_wide] { expect n.text() == n.to_big().decimal() }
 }

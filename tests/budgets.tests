@@ -1,13 +1,11 @@
 import floorsum { Fraction, Line, Rule, Wide }
 import random
-import ./cases { Case, bill, highest, lowest, refund }
+import ./cases { Case, bill, highest, highest_wide, lowest, lowest_wide, refund }
 import ./plain
 import ./textbook
 
 const one = Wide.of(1)
 const minus_one = Wide.of(-1)
-const least_wide = Wide.product(i128.min_value(), i128.min_value()).mul(-2)
-const most_wide = least_wide.add(one).mul(-1)
 
 // Under `:down`, this asks the plain line too.
 fn first(case: Case, rule: Rule, budget: Wide) -> Int? {
@@ -29,7 +27,7 @@ test "a total that equals the budget has reached it" {
 }
 
 test "an empty run reaches no budget" {
-  (rule, budget) = (each(Rule.all), each(Wide.of(0), least_wide))
+  (rule, budget) = (each(Rule.all), each(Wide.of(0), lowest_wide))
   expect first(Case { ..bill, from: 5, to: 5 }, rule, budget) is none
   expect first(Case { ..bill, from: 12, to: 0 }, rule, budget) is none
 }
@@ -74,6 +72,26 @@ test "a sum can be passed back as a budget" {
   expect first(bill, :half_even, sum.add(one)) is none
 }
 
+test "a share of a sum can be a budget" {
+  expect first(Case { ..bill, to: 12 }, :down, bill.line.sum(0, 12).floor_div(2)) == 8
+}
+
+test "subtracting gives a budget's overshoot, and what was left just before it" {
+  (rounded, budget) = (bill.line.rounded(:half_even), Wide.of(10.pow(18)))
+  x = 2_618_614_683
+  expect rounded.first_total_at_least(1000, bill.to, budget) == x
+
+  (before, after) = (rounded.sum(1000, x), rounded.sum(1000, x + 1))
+  expect after >= budget and after.sub(budget) == Wide.of(510_117_568)
+  expect before < budget and budget.sub(before) == Wide.of(253_645_048)
+}
+
+test "the lowest budget has an overshoot that fits a Wide" {
+  line = Line { slope: Fraction(0), offset: Fraction(-1) }
+  expect line.first_total_at_least(0, 5, lowest_wide) == 0
+  expect line.sum(0, 1).sub(lowest_wide) == highest_wide
+}
+
 test "a budget may need more than 128 bits" {
   steep = Case { line: Line { slope: Fraction(highest) }, from: 0, to: highest }
   sum = steep.line.sum(0, 1 << 62)
@@ -104,8 +122,8 @@ test "a total that starts by falling is only counted from its first term" {
 test "any Wide is a budget" {
   rule = each(Rule.all)
   for line in cases.extreme_lines() {
-    expect first(Case { line, from: lowest, to: highest }, rule, least_wide) == lowest
-    expect first(Case { line, from: lowest, to: highest }, rule, most_wide) is none
+    expect first(Case { line, from: lowest, to: highest }, rule, lowest_wide) == lowest
+    expect first(Case { line, from: lowest, to: highest }, rule, highest_wide) is none
   }
 }
 

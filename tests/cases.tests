@@ -1,10 +1,14 @@
-// Lines and runs for the tests to try.
+// Lines, runs and numbers for the tests to try.
 
-import floorsum { Denominator, Fraction, Line }
+import floorsum { Denominator, Fraction, Line, Wide }
 import random { Rng }
 
 pub const lowest = Int.min_value()
 pub const highest = Int.max_value()
+
+// These are -2^255 and 2^255 - 1.
+pub const lowest_wide = Wide.product(i128.min_value(), i128.min_value()).mul(-2)
+pub const highest_wide = lowest_wide.add(Wide.of(1)).mul(-1)
 
 pub data Case { line: Line, from: Int, to: Int }
 

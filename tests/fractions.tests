@@ -1,7 +1,19 @@
 // The fractions that go into a line, and those that come out of it.
 
 import floorsum { Denominator, Difference, Fraction, Line, Remainder }
-import ./cases { bill, mixed_denominators }
+import sim
+import tasks
+import ./cases { bill, lowest, mixed_denominators }
+
+fn print_term(denominator: Int) -> Text { "{Line { slope: Fraction(7, denominator) }.term(1)}" }
+
+test "a denominator that isn't positive panics" {
+  sim.allow_panics(3)
+  expect tasks.isolated(() => print_term(1)) returns "7"
+  for denominator in [0, -1, lowest] {
+    expect tasks.isolated(() => print_term(denominator)) fails tasks.StopReport { .. }
+  }
+}
 
 test "Denominator.of accepts only a positive number" {
   expect Denominator.of(0) is none and Denominator.of(-24) is none

@@ -1,5 +1,5 @@
 import big { Integer }
-import floorsum { Line, Rule }
+import floorsum { Line, Rule, Wide }
 import ./cases { Case, all_halves, bill, crossing, drawdown, refund, widest }
 import ./plain
 import ./textbook
@@ -78,4 +78,11 @@ test "long rounded sums are what the textbook recursion gives" {
 
 test "so are any rounded sums" (line: Line, rule: Rule, from: Int, to: Int) {
   expect both_sums(line, rule, from, to) == textbook.rounded_sums(line, rule, from, to)
+}
+
+test "one rule's bill can be subtracted from another's" {
+  up = bill.line.rounded(:up).sum(bill.from, bill.to)
+  down = bill.line.rounded(:down).sum(bill.from, bill.to)
+  expect up.sub(down) == Wide.of(4_791_666_666)
+  expect down.sub(up) == Wide.of(-4_791_666_666)
 }
