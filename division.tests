@@ -17,7 +17,7 @@ test "dividing agrees with the standard calls" (n: Int, wide: i128, size: Int) {
   check_wide(wide, divisor)
 }
 
-test "it's right where the quotient outgrows a word, and at the extremes" {
+test "dividing is right where the quotient outgrows a word, and at the extremes" {
   for divisor in [1, 2, 3, (1 << 32) - 1, 1 << 32, Int.max_value()] {
     for n in [i128.min_value(), i128.max_value()] { check_wide(n, divisor) }
     for multiple in [0, i128(divisor) << 61, i128(divisor) << 63, i128(divisor) << 64] {

@@ -1,7 +1,7 @@
 import system { FakeStdout }
 
 // These numbers were worked out separately, from the period of each line.
-test "the demo's answers" {
+test "the demo prints the right answers" {
   var stdout = FakeStdout.new()
   with Console = edit stdout { main() }
   expect stdout.out.utf8_lossy().lines() == [

@@ -191,7 +191,12 @@ test "no earlier total in a long run reaches the budget" {
   }
 }
 
-test "nor does one in any run" (case: Case, rule: Rule, budget: i128, factor: i128) {
+test "no earlier total in any run reaches the budget" (
+  case: Case,
+  rule: Rule,
+  budget: i128,
+  factor: i128,
+) {
   check_by_peak(case, rule, Wide.of(budget))
   check_by_peak(case, rule, Wide.product(budget, factor))
 }

@@ -66,6 +66,14 @@ pub fn any_line(edit rng: Rng) -> Line {
   Line { slope: any_fraction(edit rng), offset: any_fraction(edit rng) }
 }
 
+// Returns a range of any width, from all of 0 to 1 down to a single value.
+pub fn any_range(edit rng: Rng, max_bits: Int) -> (Fraction, Fraction) {
+  denominator = 1 + rng.below(highest)
+  low = rng.below(denominator)
+  width = rng.below(denominator - low) >> rng.below(max_bits)
+  (Fraction(low, denominator), Fraction(low + width, denominator))
+}
+
 // Returns cases that a plain loop can get through. Their lines, and where they start, may be of any
 // size.
 pub fn short_cases() -> List<Case> {
@@ -192,16 +200,18 @@ pub fn short_rounding_cases() -> List<Case> { short_cases() + rounding_cases(5) 
 
 pub fn long_rounding_cases() -> List<Case> { long_cases() + rounding_cases(62) }
 
-// These are the runs in the ticket that added the rules.
+// A short run that crosses zero, and has halves on both sides of it.
 pub const crossing = Case {
   line: Line { slope: Fraction(-3, 4), offset: Fraction(5, 2) },
   from: -2,
   to: 9,
 }
 
+// Every quantity below five billion, at 7/24 of a cent a unit, and the refund of that.
 pub const bill = Case { line: Line { slope: Fraction(7, 24) }, from: 0, to: 5_000_000_000 }
 pub const refund = Case { ..bill, line: Line { slope: Fraction(-7, 24) } }
 
+// A balance of a billion cents that falls at that rate, and goes negative during the run.
 pub const drawdown = Case {
   ..bill,
   line: Line { slope: Fraction(-7, 24), offset: Fraction(1_000_000_000) },
@@ -214,12 +224,14 @@ pub const mixed_denominators = Case {
   to: 6,
 }
 
+// The longest run, on a line whose every value is an even number and a half.
 pub const all_halves = Case {
   line: Line { slope: Fraction(2), offset: Fraction(1, 2) },
   from: lowest,
   to: highest,
 }
 
+// The longest run, on a line whose common denominator doesn't fit an Int.
 pub const widest = Case {
   ..all_halves,
   line: Line { slope: Fraction(lowest, highest), offset: Fraction(1, 2) },

@@ -59,7 +59,12 @@ test "a long count is what bisection and the textbook recursion give" {
   }
 }
 
-test "any count is what they give" (line: Line, from: Int, to: Int, bottom: Int) {
+test "any count is what bisection and the textbook recursion give" (
+  line: Line,
+  from: Int,
+  to: Int,
+  bottom: Int,
+) {
   check_with_textbook(line, from, to, bottom)
 }
 

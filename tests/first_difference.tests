@@ -38,7 +38,7 @@ fn check_with_loop(case: Case, rule: Rule, low: Fraction, high: Fraction) {
     == plain.first_difference_between(case.line, rule, case.from, case.to, low, high)
 }
 
-test "limits may be negative, have other denominators, or be outside -1 to 1" {
+test "a difference's limits may be negative, have other denominators, or be outside -1 to 1" {
   rule = each(Rule.all)
   limits = [-9, -6, -4, -3, -1, 0, 2, 3, 5, 6, 9].map(sixths => Fraction(sixths, 6))
   for line in cases.small_lines() {
@@ -51,7 +51,7 @@ test "limits may be negative, have other denominators, or be outside -1 to 1" {
   }
 }
 
-test "limits may be as large or as fine as an Int allows" {
+test "a difference's limits may be as large or as fine as an Int allows" {
   rule = each(Rule.all)
   for line in cases.extreme_lines() {
     for limit in cases.extreme_fractions() {
@@ -63,15 +63,13 @@ test "limits may be as large or as fine as an Int allows" {
 
 // Returns both halves, and a range of any width between -1 and 1.
 fn ranges(edit rng: Rng, max_bits: Int) -> [(Fraction, Fraction); 3] {
-  denominator = 1 + rng.below(cases.highest)
-  low = rng.below(denominator)
-  high = low + (rng.below(denominator - low) >> rng.below(max_bits))
-  down = denominator * rng.below(2)
-  [
-    (half, half),
-    (minus_half, minus_half),
-    (Fraction(low - down, denominator), Fraction(high - down, denominator)),
-  ]
+  (low, high) = cases.any_range(edit rng, max_bits)
+  down = rng.below(2)
+  [(half, half), (minus_half, minus_half), (less(low, down), less(high, down))]
+}
+
+fn less(fraction: Fraction, n: Int) -> Fraction {
+  Fraction(fraction.numerator - n * fraction.denominator, fraction.denominator)
 }
 
 test "the first difference is where a plain loop finds it" {
@@ -102,7 +100,12 @@ test "counting shows that no difference in a long run is missed" {
   }
 }
 
-test "counting shows that of any run" (case: Case, rule: Rule, low: Fraction, high: Fraction) {
+test "counting shows that no difference in any run is missed" (
+  case: Case,
+  rule: Rule,
+  low: Fraction,
+  high: Fraction,
+) {
   check_by_counting(case, rule, low, high)
 }
 

@@ -1,5 +1,5 @@
 import floorsum { Fraction, Line }
-import random { Rng }
+import random
 import ./cases { Case }
 import ./plain
 import ./textbook
@@ -42,7 +42,7 @@ test "a match can be almost 2^63 terms away" {
   expect line.first_remainder_between(0, cases.highest, tick, tick) == cases.highest - 1
 }
 
-test "it's right for every small step, start, range and length" {
+test "the first match is right for every small step, start, range and length" {
   for divisor in 1..=12 {
     for step in 0..divisor {
       for start in 0..divisor {
@@ -69,7 +69,7 @@ fn check_with_loop(line: Line, from: Int, to: Int, low: Fraction, high: Fraction
     == plain.first_remainder_between(line, from, to, low, high)
 }
 
-test "limits may have other denominators, be out of order, or be outside 0 to 1" {
+test "a remainder's limits may have other denominators, be out of order, or be outside 0 to 1" {
   limits = cases.small_fractions(3) + [Fraction(1, 4), Fraction(5, 6)]
   for line in cases.small_lines() {
     if line.slope.denominator > 4 { continue }
@@ -79,7 +79,7 @@ test "limits may have other denominators, be out of order, or be outside 0 to 1"
   }
 }
 
-test "limits may be as large or as fine as an Int allows" {
+test "a remainder's limits may be as large or as fine as an Int allows" {
   for line in cases.extreme_lines() {
     for limit in cases.extreme_fractions() {
       check_with_loop(line, -1, 2, limit, Fraction(1))
@@ -88,18 +88,10 @@ test "limits may be as large or as fine as an Int allows" {
   }
 }
 
-// Returns a range of any width, from all of 0 to 1 down to a single value.
-fn any_range(edit rng: Rng, max_bits: Int) -> (Fraction, Fraction) {
-  denominator = 1 + rng.below(cases.highest)
-  low = rng.below(denominator)
-  width = rng.below(denominator - low) >> rng.below(max_bits)
-  (Fraction(low, denominator), Fraction(low + width, denominator))
-}
-
 test "the first match is where a plain loop finds it" {
   var rng = random.new(3)
   for Case { line, from, to } in cases.short_cases() {
-    (low, high) = any_range(edit rng, 8)
+    (low, high) = cases.any_range(edit rng, 8)
     check_with_loop(line, from, to, low, high)
   }
 }
@@ -118,12 +110,12 @@ fn check_by_counting(line: Line, from: Int, to: Int, low: Fraction, high: Fracti
 test "counting shows that no match in a long run is missed" {
   var rng = random.new(4)
   for Case { line, from, to } in cases.long_cases() {
-    (low, high) = any_range(edit rng, 64)
+    (low, high) = cases.any_range(edit rng, 64)
     check_by_counting(line, from, to, low, high)
   }
 }
 
-test "counting shows that of any run" (
+test "counting shows that no match in any run is missed" (
   line: Line,
   from: Int,
   to: Int,

@@ -29,7 +29,7 @@ test "an empty run has sums of 0" {
   expect sum(backward, rule) == "0" and weighted(backward, rule) == "0"
 }
 
-test "five billion bills, and their refunds" {
+test "five billion bills and their refunds have exact sums" {
   expect sum(bill, :down) == "3645833330208333334"
   expect sum(refund, :down) == "-3645833335000000000"
   expect weighted(bill, :down) == "12152777768142361114027777777"
@@ -76,7 +76,12 @@ test "long rounded sums are what the textbook recursion gives" {
   }
 }
 
-test "so are any rounded sums" (line: Line, rule: Rule, from: Int, to: Int) {
+test "any rounded sums are what the textbook recursion gives" (
+  line: Line,
+  rule: Rule,
+  from: Int,
+  to: Int,
+) {
   expect both_sums(line, rule, from, to) == textbook.rounded_sums(line, rule, from, to)
 }
 

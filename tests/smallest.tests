@@ -21,7 +21,7 @@ test "the smallest remainder is where a plain loop finds it" {
   }
 }
 
-test "it's right for every small step, start and length" {
+test "the smallest remainder is right for every small step, start and length" {
   for divisor in 1..=24 {
     for step in 0..divisor {
       for start in 0..divisor {
@@ -50,10 +50,14 @@ fn check_by_counting(line: Line, from: Int, to: Int) {
     == int(smallest.at).sub_int(from)
 }
 
-test "counting shows that a long run has nothing smaller or earlier" {
+test "counting shows that a long run has no smaller remainder, and no earlier equal one" {
   for Case { line, from, to } in cases.long_cases() { check_by_counting(line, from, to) }
 }
 
-test "counting shows that of any run" (line: Line, from: Int, to: Int) {
+test "counting shows that no run has a smaller remainder, or an earlier equal one" (
+  line: Line,
+  from: Int,
+  to: Int,
+) {
   check_by_counting(line, from, to)
 }
