@@ -1,7 +1,10 @@
 # floorsum
-A Stet package that totals billions of rounded-down linear terms in a few Euclid-like steps, and finds the first term whose remainder falls in a range. Every answer is exact, including for negative slopes and offsets. It can also round by a contract's own rule, say what that rounding cost, and find where a prepaid budget runs out.
+This is a Stet package for billing and scheduling code that has to know what a rounded rate adds up to over billions of consecutive values. You give it a line, as a slope and an offset in exact fractions. It totals the line's rounded values in a few steps of Euclid's algorithm, and never visits them one by one. It can also find the first value whose remainder is in a range, round by a contract's own rule, say what that rounding cost, and find where a prepaid budget runs out.
 
-Add it to your project with `stet add PATH/TO/THIS/FOLDER local/floorsum`, and then:
+Every answer is proved to be what a plain loop would give, including for negative slopes and offsets. [What's proved](#whats-proved) and [What's only tested](#whats-only-tested) have the details.
+
+## A first use
+Add the package to your project with `stet add PATH/TO/THIS/FOLDER local/floorsum`, which takes about a minute the first time. Then put this in src/main.stet, and run it with `stet run src/main.stet`. Each example on this page is a whole program, and is followed by what it prints.
 
 ```stet
 import local/floorsum { Fraction, Line }
@@ -9,29 +12,23 @@ import local/floorsum { Fraction, Line }
 fn main() {
   // The term at x is 7/24 x + 1/2, rounded down.
   line = Line { slope: Fraction(7, 24), offset: Fraction(1, 2) }
-  Console.print("{line.sum(0, 5_000_000_000)}")  // 3645833332708333333
+  Console.print("The terms add up to {line.sum(0, 5_000_000_000)}.")
 
   // Where does rounding first take off 9/10 or more?
   if line.first_remainder_between(1000, 5_000_000_000, Fraction(9, 10), Fraction(1)) is some(x) {
-    Console.print("{x} loses {line.remainder(x)}")  // 1006 loses 22/24
+    Console.print("The term at {x} loses {line.remainder(x)}.")
   }
 }
 ```
+```text
+The terms add up to 3645833332708333333.
+The term at 1006 loses 22/24.
+```
 
-demo/main.stet is a longer example. Build it with `stet build demo/main.stet -o tmp/demo`, and run `tmp/demo`.
-
-## Installing
-`stet add` prints no error and exits with 0, whether you add this package or one that's built on it. The first install on a machine runs the prover, and later ones reuse its results. These times are for four cores.
-
-| What you add | Its remark on guards and panics | The first install |
-|-|-|-|
-| This package | `local/floorsum` has 3 calls of `panic` and 12 unproved guards that could panic. Its claims may rule those out. | About a minute |
-| A package that's built on it | The same under that package's name, with about 100 guards, and any of its own | About half a minute |
-
-A *guard* is a test at run time, as for an overflow. The installer counts those that it hasn't ruled out, and it does less proving for a package that comes inside another. The claims do rule them out for the sixteen calls below, none of which can panic. The calls of `panic` are for your own arithmetic on `Wide`s, when an answer doesn't fit in 256 bits. `stet prove deps` proves the claims again on your machine.
+demo/main.stet is a longer example. Run it from this folder with `stet run demo/main.stet`.
 
 ## The calls
-Each is a method of a `Line`. A *run* is the integers x in `from..to`, so it leaves out `to`, and is empty unless `from < to`.
+Each is a method of a `Line`, whose offset is 0 if you leave it out. A *run* is the integers x in `from..to`, so it leaves out `to`, and is empty unless `from < to`.
 
 | Call | What it returns |
 |-|-|
@@ -45,36 +42,41 @@ Each is a method of a `Line`. A *run* is the integers x in `from..to`, so it lea
 | `first_remainder_between(from, to, low, high)` | The first x with `low <= remainder(x) <= high`, or none if there isn't one |
 | `first_total_at_least(from, to, budget)` | The first x with `sum(from, x + 1) >= budget`, or none if there isn't one |
 
-- **Inputs** may be any Ints, except that a denominator has to be positive. Any other panics, so check one that comes from outside with `Denominator.of(n)`.
+- **Inputs** may be any Ints, except that a denominator has to be positive. Any other panics, so check one that comes from outside with `Denominator.of(n)`, which returns none for it.
+- **Limits** may be any fractions, and are compared as they are.
 - **Sums and counts** are `Wide`s, which have 256 bits and hold any answer. Print one, or convert it with `to_big()`, `to_i128()` or `to_int()`. The last two return none if it doesn't fit. Compare two with `<`, `<=`, `==`, `>=` or `>`, and subtract with `a.sub(b)`.
-- **For `(a x + b) mod m`,** use the slope `Fraction(a, m)` and the offset `Fraction(b, m)`, and give the limits over `m` too. A remainder's `numerator` is then the usual remainder, since its denominator is always the least common multiple of the line's two.
+- **For `(a x + b) mod m`,** use the slope `Fraction(a, m)` and the offset `Fraction(b, m)`, and give the limits over `m` too. A remainder's `numerator` is then the usual remainder, since its denominator is always the least common multiple of the line's two. For example, to find where `(7x + 3) mod 10` is 4, take the slope 7/10, the offset 3/10 and both limits 4/10. From 0, the first match is at 3.
 
 ## Rounding by another rule
 `line.rounded(rule)` returns a `RoundedLine`. Its `Rule` rounds the line's exact value at each x, and leaves a whole value as it is.
 
-| Rule | Where a value goes | -2.5 | 2.5 |
-|-|-|-|-|
-| `:down` | Toward minus infinity | -3 | 2 |
-| `:up` | Toward plus infinity | -2 | 3 |
-| `:toward_zero` | Toward zero | -2 | 2 |
-| `:away_from_zero` | Away from zero | -3 | 3 |
-| `:half_up` | To the nearest, and a half toward plus infinity | -2 | 3 |
-| `:half_away` | To the nearest, and a half away from zero | -3 | 3 |
-| `:half_even` | To the nearest, and a half to the even neighbor | -2 | 2 |
-
-Stet's own `Round` also has a `:down`, an `:up` and a `:half_up`, but those go by the sign.
+| Rule | Where a value goes | -2.5 | 2.5 | The same in Stet's `Round` |
+|-|-|-|-|-|
+| `:down` | Toward minus infinity | -3 | 2 | `:floor` |
+| `:up` | Toward plus infinity | -2 | 3 | `:ceiling` |
+| `:toward_zero` | Toward zero | -2 | 2 | `:down` |
+| `:away_from_zero` | Away from zero | -3 | 3 | `:up` |
+| `:half_up` | To the nearest, and a half toward plus infinity | -2 | 3 | It has none |
+| `:half_away` | To the nearest, and a half away from zero | -3 | 3 | `:half_up` |
+| `:half_even` | To the nearest, and a half to the even neighbor | -2 | 2 | `:half_even` |
 
 Here's a bill for every quantity below five billion, at 7/24 of a cent a unit, and its refund:
 
 ```stet
-bill = Line { slope: Fraction(7, 24) }.rounded(:half_even)
-refund = Line { slope: Fraction(-7, 24) }.rounded(:half_even)
-for entry in [bill, refund] {
-  cents = entry.sum(0, 5_000_000_000)
-  Console.print("{cents} cents, and {entry.total_difference(0, 5_000_000_000)} for rounding")
+import local/floorsum { Fraction, Line }
+
+fn main() {
+  bill = Line { slope: Fraction(7, 24) }.rounded(:half_even)
+  refund = Line { slope: Fraction(-7, 24) }.rounded(:half_even)
+  for entry in [bill, refund] {
+    cents = entry.sum(0, 5_000_000_000)
+    Console.print("{cents} cents, and {entry.total_difference(0, 5_000_000_000)} for rounding")
+  }
 }
-// 3645833332604166667 cents, and -8/24 for rounding
-// -3645833332604166667 cents, and 8/24 for rounding
+```
+```text
+3645833332604166667 cents, and -8/24 for rounding
+-3645833332604166667 cents, and 8/24 for rounding
 ```
 
 A refund cancels its bill under `:toward_zero`, `:away_from_zero`, `:half_away` and `:half_even`. Under `:down`, those two sums would miss by 4,791,666,666 cents.
@@ -103,16 +105,19 @@ fn main() {
   prepaid = 1_000_000_000_000_000_000  // This is an Int.
   budget = Wide.of(prepaid)
   bill = Line { slope: Fraction(7, 24) }.rounded(:half_even)
-  Console.print("Within budget: {bill.sum(1000, 5_000_000_000) <= budget}")  // false
+  Console.print("Within budget: {bill.sum(1000, 5_000_000_000) <= budget}")
 
   if bill.first_total_at_least(1000, 5_000_000_000, budget) is some(x) {
     (before, after) = (bill.sum(1000, x), bill.sum(1000, x + 1))
     Console.print("{x} brings the bill to {after}")
-    // 2618614683 brings the bill to 1000000000510117568
     Console.print("That's {after.sub(budget)} over, and {budget.sub(before)} was left before it")
-    // That's 510117568 over, and 253645048 was left before it
   }
 }
+```
+```text
+Within budget: false
+2618614683 brings the bill to 1000000000510117568
+That's 510117568 over, and 253645048 was left before it
 ```
 
 - The running total at x includes the term at x, and a total that equals the budget has reached it. An empty run gives none.
@@ -120,7 +125,35 @@ fn main() {
 - If the run has no end in sight, pass `Int.max_value()` for `to`.
 - Any two `Wide`s can be compared, however far apart they are. `sub` panics only if its answer doesn't fit in 256 bits.
 
-The answer is proved right for every line, run, rule and budget, and takes a few microseconds for billions of terms. The next two sections have the details.
+The answer is proved right for every line, run, rule and budget, and takes a few microseconds for billions of terms.
+
+## What could catch you out
+- **A range doesn't wrap around.** If `low` is above `high`, nothing matches, so a search from 9/10 to 1/10 gives none. To find a value that's within a tenth of a whole number, search from 9/10 to 1 and from 0 to 1/10, and take the earlier answer.
+- **`==` compares a fraction's two numbers,** so 1/2 isn't 2/4. That goes for a `Fraction`, a remainder, a difference and a total difference, none of which is reduced to lowest terms. All of one line's remainders have the same denominator, so `==` is safe between those, and likewise between its differences.
+- **A negative budget doesn't find where a refund is used up.** The search looks for a total that's at least the budget. With slope -7/24, a run from 0 reaches a budget of -10 at once, since its first total is 0. Ask the bill for a budget of 10 instead, under a rule by which a refund cancels its bill.
+- **Stet's own `Round` means something else by `:down`, `:up` and `:half_up`,** for a value below zero. Its `:half_up` is our `:half_away`. The table of rules has the other matches.
+- **Under `must only panic explicitly`, a plain `x + 1` on a budget's answer is refused,** though x is always less than `to`. Use `checked_add` there:
+
+```stet
+must only panic explicitly
+
+import local/floorsum { Fraction, Line, Wide }
+
+fn bill_at_cutoff(line: Line, from: Int, to: Int, budget: Wide) -> Wide? {
+  x = try line.first_total_at_least(from, to, budget)
+  end = x.checked_add(1) else panic("x is less than `to`")
+  line.sum(from, end)
+}
+
+fn main() {
+  if bill_at_cutoff(Line { slope: Fraction(7, 24) }, 0, 100, Wide.of(10)) is some(cents) {
+    Console.print("The bill stops at {cents} cents.")
+  }
+}
+```
+```text
+The bill stops at 11 cents.
+```
 
 ## Speed
 These are typical times for a call on random lines, from bench/main.stet on one core of a Xeon server. A plain loop there takes about 6 seconds for two billion terms.
@@ -187,10 +220,10 @@ proved.stet states the main rules a second time in other words, so that a slip i
 - A budget agrees with the bill: `sum(from, x + 1)` is at least the budget at the x that's returned, and at no earlier x in the run.
 
 ### Where the proofs stop
-- The bounds on work count the steps of the loops that the calls have today. A loop that's added later has to end, but isn't counted until `takes_few_steps` or `takes_few_sums` names it.
+- The bounds on work count the steps of the loops that the calls have today. A loop that's added later has to end, but isn't counted until `takes_few_steps`, `takes_pieces` or `takes_few_sums` names it.
 - That no call allocates is checked in this package's own build. It isn't checked again in a program that imports it, or for JavaScript.
 - The proofs take the claims of Stet's own libraries as given, such as those of `div_wide`, `gcd` and `big`.
-- The sixteen calls are proved never to set off the guards and the calls of `panic` that `stet add` counts. Even so, a module of yours that says `must not panic` is refused if it reaches them. Write `must only panic explicitly` there, and `claim never panics` on your function. The first proof of that claim takes a minute or two.
+- The sixteen calls are proved never to set off the guards and the calls of `panic` that `stet add` counts (see [Installing](#installing)). Even so, a module of yours that says `must not panic` is refused if it reaches them. Write `must only panic explicitly` there, and `claim never panics` on your function. The first proof of that claim takes a minute or two.
 
 ## What's checked at run time
 Each of these panics, and is tested to.
@@ -199,8 +232,41 @@ Each of these panics, and is tested to.
 
 ## What's only tested
 - That the built code does what's proved of its source. Short runs are compared with plain loops in big integers, and so is one of two billion terms in machine integers. Runs of up to 2^64 - 1 terms are checked by a separate, textbook algorithm, and test/headroom.stet tries those that come closest to overflowing. test/rules.stet compares each rule with a loop over a hundred million terms, and tries it on the longest run. tests/budgets.tests compares where a budget runs out with a plain loop, and on long runs with the textbook algorithm.
-- That no other loop visits the terms. tests/work.tests holds each call to a budget that grows with its inputs' digits, at every size of denominator and of run.
+- That no other loop visits the terms. tests/work.tests holds each call to a CPU limit that grows with its inputs' digits, at every size of denominator and of run.
 - That a program which imports the package can prove its own claims from these. slow/importer.sh tries that for each call, and each law in laws.stet. The gate doesn't run it, so run it after changing a proof.
 - That the package installs cleanly, by itself and inside another. slow/installing.sh tries that, and the gate doesn't run it either.
 - That new arithmetic which could overflow is refused by `stet prove`. checked.stet asks for that, and test/overflow.sh tries it in each file.
+- That the examples on this page print what's shown. test/readme.sh runs them.
 - The times above are only measured, by hand.
+
+## Installing
+`stet add` prints no error and exits with 0, whether you add this package or one that's built on it. The first install on a machine runs the prover, and later ones reuse its results. These times are for four cores.
+
+| What you add | Its remark on guards and panics | The first install |
+|-|-|-|
+| This package | `local/floorsum` has 3 calls of `panic` and 12 unproved guards that could panic. Its claims may rule those out. | About a minute |
+| A package that's built on it | The same under that package's name, with about 100 guards, and any of its own | About half a minute |
+
+A *guard* is a test at run time, as for an overflow. The installer counts those that it hasn't ruled out, and it does less proving for a package that comes inside another. The claims do rule them out for the sixteen calls above, none of which can panic. The calls of `panic` are for your own arithmetic on `Wide`s, when an answer doesn't fit in 256 bits. `stet prove deps` proves the claims again on your machine.
+
+## Which file holds what
+| Files | What they hold |
+|-|-|
+| floorsum.stet, rounded.stet | The calls of a `Line` and of a `RoundedLine`, with their claims |
+| wide.stet | `Wide` |
+| laws.stet, proved.stet | The laws that an importer can cite, and the second wording of the main rules |
+| ticks.stet | The step from a line's fractions to quotients of whole numbers, and back |
+| quotients.stet | The sums and searches that round down, for numbers of any size and sign |
+| runs.stet, stairs.stet, moments.stet | Euclid's algorithm for sums and weighted sums |
+| descent.stet | Euclid's algorithm for remainders |
+| raised.stet, halved.stet | How each rule comes down to rounding down |
+| raised_sums.stet, raised_range.stet, raised_budget.stet | The sums, the search for a difference and the search for a budget, under any rule |
+| division.stet | Fast divisions, and the greatest common divisor |
+| work.stet | The sizes and factors in the bounds on work |
+| checked.stet | The line that requires a proof of every guard |
+| proofs/ | The lemmas |
+| tests/, wide.tests, division.tests | The tests. tests/plain.tests and tests/textbook.tests are the slow models |
+| test/, slow/ | The scripts that the gate runs, and those that it doesn't |
+| demo/, bench/ | A longer example, and the benchmarks |
+
+The *gate* is what a change has to pass: `stet prove --thorough`, and then `stet test --thorough --scripts`. NOTES.md lists the rules that a change has to keep.
