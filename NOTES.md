@@ -16,7 +16,5 @@ There are none.
 10. Adding the package prints no error and exits with 0, by itself or inside another package, whichever calls that uses.
 
 ## Other rules
-- A range of remainders or differences whose `low` is above its `high` has no match. Limits may be any fractions. They're compared as they are, and don't wrap around.
-- A remainder, a difference or a total difference isn't reduced to lowest terms. `==` on one of those or on a Fraction compares its two numbers, so 1/2 isn't 2/4.
 - An empty run's total difference is 0 over the line's usual denominator, as in 0/4.
 - The 0 before a run's first term reaches no budget. If that term is negative, a budget of 0 is reached later or never.
