@@ -73,12 +73,6 @@ pub proof fn down_keeps_term(line: Line, x: Int) {
   claim down.term(x) == line.term(x)
   claim down.difference(x).numerator == line.remainder(x).numerator
   claim down.difference(x).denominator == line.remainder(x).denominator
-
-  // Both fractions are the exact remainder, with the same common factor divided out.
-  exact_down_term(down, x)
-  (remainder, factor) = (line.remainder(x), line.slope.denominator.gcd(line.offset.denominator))
-  same_multiple(remainder.numerator * factor, line.exact_remainder(x), remainder.denominator)
-  same_multiple(down.difference(x).numerator, remainder.numerator, factor)
 }
 
 pub proof fn down_keeps_run(line: Line, from: Int, to: Int, low: Fraction, high: Fraction) {

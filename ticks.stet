@@ -54,12 +54,9 @@ inline fn Line.quotients(self, lower_by: Int = 0) -> Quotients {
 }
 
 // Returns the numerator and the denominator of the remainder or the difference that has this many
-// whole ticks.
+// whole ticks. It has no claims, so that a proof sees that both are built alike
+// (`down_keeps_term`).
 inline fn Line.fraction_of(self, ticks: Int) -> (i128, i128) {
-  proved require -@slope.denominator <= ticks < @slope.denominator
-  claim @is_fraction(ticks * @offset.denominator + @excess(), result.0, result.1)
-  claim result.0 < result.1 and (result.0 >= 0) == (ticks >= 0)
-
   (per_tick, part) = @tick_scale()
   (full_product(ticks, per_tick) + part, full_product(@slope.denominator, per_tick))
 }

@@ -115,6 +115,7 @@ proof fn compare_with_limit(line: Line, whole: Int, limit: Fraction, ticks: Tick
   claim (gap >= 0) == (whole >= ticks.whole + Int(part_gap < 0))
   claim (gap <= 0) == (whole <= ticks.whole - Int(part_gap > 0))
 
+  // The parts differ by less than a tick, so they only matter if the whole ticks are equal.
   both = line.offset.denominator * limit.denominator
   prove gap == (whole - ticks.whole) * both + part_gap
 }
